@@ -1,0 +1,17 @@
+# Notes
+
+## Open questions
+- **Is a sample still uniform when the budget runs out?** We say no, and call it partial. The record
+  that was being read at that moment is lost, and it's likelier to be a long one.
+- **Should a delimiter that can overlap itself, such as `\n\n`, be allowed?** We refuse it. Where it
+  splits a run such as `\n\n\n\n\n` depends on where the run began, which a small range can't show.
+- **Is the read budget in reads or in bytes?** We take both, and keep to both.
+
+## Rules that must always hold
+1. Every record that I get is whole, and is byte for byte what my source holds at its offset, even
+   if it's the first or the last.
+2. I never get the same record twice.
+3. I'm never asked for more reads or more bytes than my budget, or for bytes outside my source.
+4. If my minimum length is true, a long record is no likelier to be drawn than a short one.
+5. Once a record shorter than my minimum has been found, the sample is never called uniform.
+6. The estimate counts a long record and a short one alike, and is only called exact when it is.
