@@ -1,0 +1,28 @@
+// What the caller tells us about the bytes that we sample.
+
+// A delimiter ends a record and isn't part of it. The last record doesn't need one.
+pub data Source {
+  size: Size,
+  delimiter: List<u8>,
+  min_length: Size,  // The caller's promise that no record has fewer bytes than this.
+}
+
+pub type BadDelimiter = empty | overlaps_itself
+
+pub BadDelimiter is Shown {
+  fn text(self) -> Text {
+    match self {
+      :empty => "the delimiter is empty"
+      :overlaps_itself => "the delimiter can overlap itself, so only a scan could find the records"
+    }
+  }
+}
+
+// Fails unless every occurrence of the delimiter is sure to end a record. In a long run of bars,
+// which pairs count as "||" depends on where the run began, and a small range can't show that.
+pub fn check_delimiter(delimiter: [u8]) fails BadDelimiter {
+  if delimiter.is_empty() { fail :empty }
+  for shift in 1..delimiter.size {
+    if delimiter[shift..] == delimiter[..delimiter.size - shift] { fail :overlaps_itself }
+  }
+}

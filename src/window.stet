@@ -1,0 +1,34 @@
+// Finds the edges of records in a small part of the source. All offsets are the source's own.
+
+import ./source { Source }
+
+// The bytes of the source that begin at `start`.
+pub data Window { start: Size, bytes: List<u8> }
+
+pub fn Window.end(self) -> Int { @start + @bytes.size }
+
+// Returns where the record around `offset` starts, or none if that can't be seen from here.
+//
+// The offsets of a delimiter belong to the record that it ends. Those beyond the source stand for
+// the last record's missing delimiter, and belong to no record if it isn't missing.
+pub fn Window.record_start(self, source: Source, offset: Int) -> Size? {
+  require @start <= min(offset, source.size) <= @end()
+
+  before = @bytes[..min(offset, source.size) - @start]
+  start = match before.find_last_bytes(source.delimiter) {
+    some(at) => @start + at + source.delimiter.size
+    none if @start == 0 => 0
+    none => return none
+  }
+
+  if start < source.size { start } else { none }
+}
+
+// Returns the length of the record that begins at `start`, or none if its end can't be seen.
+pub fn Window.record_length(self, source: Source, start: Int) -> Size? {
+  require @start <= start <= @end()
+
+  rest = @bytes[start - @start..]
+  if rest.find_bytes(source.delimiter) is some(length) { return length }
+  if @end() == source.size { rest.size } else { none }
+}
