@@ -1,11 +1,11 @@
 // A plain version for tests to compare with, which scans the whole source from its first byte.
 
-pub data Scanned { offset: Size, bytes: List<u8> }
+import ./source { Record }
 
-pub fn scan(contents: [u8], delimiter: [u8]) -> List<Scanned> {
-  var records = List<Scanned>(), offset = 0
+pub fn scan(contents: [u8], delimiter: [u8]) -> List<Record> {
+  var records = List<Record>(), offset = 0
   for bytes in contents.split_bytes(delimiter) {
-    if offset < contents.size { records.push(Scanned { offset, bytes }) }
+    if offset < contents.size { records.push(Record { offset, bytes }) }
     offset += bytes.size + delimiter.size
   }
 

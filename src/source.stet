@@ -7,6 +7,19 @@ pub data Source {
   min_length: Size,  // The caller's promise that no record has fewer bytes than this.
 }
 
+// Some bytes of the source that the caller is asked to read.
+pub data Range { offset: Size, size: Size }
+
+// A whole record, without its delimiter, and the offset of its first byte.
+pub data Record { offset: Size, bytes: List<u8> }
+
+// The fewest offsets that a record and its delimiter take up, if the promise is true.
+pub fn Source.min_span(self) -> Int { @min_length + @delimiter.size }
+
+// Offsets are drawn from below this. It's one delimiter beyond the source's end, so that a last
+// record that lacks its delimiter has as many offsets as any other of its length.
+pub fn Source.offset_count(self) -> Int { @size + @delimiter.size }
+
 pub type BadDelimiter = empty | overlaps_itself
 
 pub BadDelimiter is Shown {

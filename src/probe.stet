@@ -1,0 +1,43 @@
+// One try at drawing a record, from one random offset.
+//
+// A record that spans n offsets is hit in proportion to n, so it has to be accepted with a chance
+// of min_span / n. The offset is equally likely to be anywhere in the record that it hit, so it
+// serves as the coin: the record is accepted if the offset is among its first min_span. That's
+// exact, and it rejects a huge record without reading to either end of it.
+
+import ./source { Range, Record, Source }
+import ./window { Window }
+
+pub type Probe { offset: Int, reach: Int, window: Window }
+
+pub type Verdict = accepted(Record) | rejected | needs_more
+
+// Starts a probe that looks `reach` bytes to each side of `offset`, or further if that's what it
+// takes to see the start of any record that it might accept.
+pub fn Probe.new(source: Source, offset: Int, reach: Size) -> Probe {
+  require 0 <= offset < source.offset_count()
+
+  full_reach = max(reach, source.min_span())
+  start = max(0, offset - full_reach - source.delimiter.size)
+  Probe { offset, reach: full_reach, window: Window { start, bytes: [] } }
+}
+
+// The first range surrounds the offset. Each later one doubles what has been read, so the end of a
+// long record is found in few reads.
+pub fn Probe.next_range(self, source: Source) -> Range {
+  offset = @window.end()
+  end = min(source.size, max(@offset + @reach, offset + @window.bytes.size))
+  Range { offset, size: end - offset }
+}
+
+// Takes in the bytes of `next_range`.
+pub fn Probe.extend(edit self, bytes: [u8]) { @window.bytes.extend(bytes) }
+
+pub fn Probe.verdict(self, source: Source) -> Verdict {
+  if @window.end() < min(@offset, source.size) { return :needs_more }
+  start = @window.record_start(source, @offset) else return :rejected
+  if @offset - start >= source.min_span() { return :rejected }
+  length = @window.record_length(source, start) else return :needs_more
+  at = start - @window.start
+  :accepted(Record { offset: start, bytes: @window.bytes[at..at + length] })
+}
