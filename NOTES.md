@@ -15,3 +15,9 @@
 4. If my minimum length is true, a long record is no likelier to be drawn than a short one.
 5. Once a record shorter than my minimum has been found, the sample is never called uniform.
 6. The estimate counts a long record and a short one alike, and is only called exact when it is.
+
+## Other rules
+- Two records with the same bytes at different offsets are different records, and both may be drawn.
+- An empty source, or a count of 0, gives an empty uniform sample without any read.
+- A range is never empty, and is never trimmed to fit the budget, so some budget may be left unused.
+- A reply of the wrong size isn't charged to the budget, and the same range is still wanted.

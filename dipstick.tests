@@ -1,0 +1,137 @@
+import ./src/model { Delimiter, Piece }
+
+type Small = Int where 0 <= it <= 12
+
+const ample = Budget { reads: 10_000_000, bytes: 10_000_000_000 }
+
+fn lines(size: Size, min_length: Size) -> Source {
+  Source { size, delimiter: "\n".bytes, min_length }
+}
+
+fn bytes_in(contents: [u8], range: Range) -> List<u8> {
+  contents[range.offset..range.offset + range.size]
+}
+
+fn draw_lines(contents: [u8], min_length: Size, plan: Plan) -> Outcome {
+  draw(lines(contents.size, min_length), plan, range => bytes_in(contents, range))
+}
+
+fn uniform_sample(take outcome: Outcome) -> Sample {
+  :uniform(sample) = outcome else panic("the sample isn't uniform")
+  sample
+}
+
+test "asking for too many draws every record once, including the first and the last" {
+  contents = "first\nsame\n\nsame\nlast" + each("", "\n")
+  sample = uniform_sample(draw_lines(contents, 0, Plan { count: 9, budget: ample, seed: 1 }))
+  found = sample.records.map(record => (record.offset, record.bytes.utf8_lossy())).sorted()
+  expect found == [(0, "first"), (6, "same"), (11, ""), (12, "same"), (17, "last")]
+}
+
+test "an empty source, or a count of 0, needs no reads" {
+  (contents, count) = each(("", 5), ("a\nb\n", 0))
+  nothing = Budget { reads: 0, bytes: 0 }
+  sample =
+    uniform_sample(draw_lines(contents, 1, Plan { count, budget: each(nothing, ample), seed: 1 }))
+  expect sample.records == [] and sample.spent == nothing
+}
+
+test "a sample is made of distinct records that a scan finds" (
+  pieces: List<Piece>,
+  kind: Delimiter,
+  count: Small,
+  reach: Small,
+  seed: Int,
+) {
+  delimiter = kind.spelling.bytes
+  contents = model.assemble(pieces, delimiter)
+  source = Source { size: contents.size, delimiter, min_length: 0 }
+  plan = Plan { count, budget: ample, seed, reach }
+  sample = uniform_sample(draw(source, plan, range => bytes_in(contents, range)))
+
+  scanned = model.scan(contents, delimiter)
+  expect sample.records.size == min(count, scanned.size)
+  expect sample.records.sorted_by(record => record.offset)
+    == scanned.filter(record => sample.records.has(record))
+}
+
+test "every ordered pair of records is as likely as any other, whatever their lengths" {
+  contents = "{"a".repeat(40)}\nbb\n{"c".repeat(12)}\ndd"
+  var tally = Map<List<Size>, Int>()
+  for seed in 0..6000 {
+    sample =
+      uniform_sample(draw_lines(contents, 2, Plan { count: 2, budget: ample, seed, reach: 4 }))
+    tally.increment(sample.records.map(record => record.offset))
+  }
+
+  // With 11 degrees of freedom, a fair draw's chi-squared is above 31.3 once in a thousand.
+  expect tally.size == 12
+  expect tally.values().sum(seen => F64(seen - 500).powi(2) / 500.0) < 31.3
+}
+
+test "a budget is kept to, and only cuts the sample short" (
+  reads: u8,
+  bytes: u16,
+  reach: Small,
+  seed: Int,
+) {
+  contents = "one\n{"long".repeat(50)}\nthree\nfour\n{"x".repeat(30)}"
+  plan = Plan { count: 4, budget: Budget { reads, bytes }, seed, reach }
+  var asked = List<Range>()
+  outcome = draw(lines(contents.size, 3), plan, range => {
+    asked.push(range)
+    bytes_in(contents, range)
+  })
+
+  spent = Budget { reads: asked.size, bytes: asked.sum(range => range.size) }
+  expect spent.reads <= reads and spent.bytes <= bytes
+  expect asked.all(range => range.size > 0)
+
+  full = uniform_sample(draw_lines(contents, 3, Plan { ..plan, budget: ample }))
+  if full.spent.reads <= reads and full.spent.bytes <= bytes {
+    expect outcome == :uniform(full)
+  } else {
+    :partial(sample) = outcome else panic("the sample isn't partial")
+    expect sample.records == full.records[..sample.records.size] and sample.spent == spent
+  }
+}
+
+test "a budget can be spent to the last read and the last byte" {
+  contents = "one\ntwo\nthree\n"
+  plan = Plan { count: 2, budget: ample, seed: 1 }
+  Budget { reads, bytes } = uniform_sample(draw_lines(contents, 3, plan)).spent
+  expect draw_lines(contents, 3, Plan { ..plan, budget: Budget { reads, bytes } }) is :uniform(_)
+
+  less = each(Budget { reads: reads - 1, bytes }, Budget { reads, bytes: bytes - 1 })
+  expect draw_lines(contents, 3, Plan { ..plan, budget: less }) is :partial(_)
+}
+
+test "a reply of the wrong size is refused, and can be given again" {
+  var sampler = Sampler.new(lines(3, 3), Plan { count: 1, budget: ample, seed: 1 })
+  asked = Range { offset: 0, size: 3 }
+  reply = each("", "ab", "abcd")
+  expect sampler.supply(reply) fails WrongSize { asked: Range { offset: 0, size: 3 }, .. }
+  expect sampler.next_range() == asked
+
+  sampler.supply("abc")
+  sample = uniform_sample(sampler.finish())
+  expect sample.records == [Record { offset: 0, bytes: "abc".bytes }]
+  expect sample.spent == Budget { reads: 1, bytes: 3 }
+}
+
+data Offline {}
+
+fn offline(_range: Range) -> List<u8> { fail Offline {} }
+
+test "a reader's own failure reaches the caller" {
+  expect draw(lines(9, 1), Plan { count: 1, budget: ample, seed: 1 }, offline) fails Offline {}
+}
+
+test "a bad delimiter is refused before anything is read" {
+  source = Source { size: 9, delimiter: "||".bytes, min_length: 1 }
+  expect draw(
+    source,
+    Plan { count: 1, budget: ample, seed: 1 },
+    offline,
+  ) fails BadDelimiter.overlaps_itself
+}

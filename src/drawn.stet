@@ -1,0 +1,22 @@
+// The distinct records that have been accepted so far.
+
+import ./source { Record, Source }
+
+pub type Drawn {
+  pub readonly records: List<Record>,  // In the order that they were drawn.
+  offsets: Set<Size>,
+  covered_bytes: Int,  // How much of the source these records and their delimiters take up.
+}
+
+pub fn Drawn.new() -> Drawn { Drawn { records: [], offsets: Set(), covered_bytes: 0 } }
+
+// Keeps a record unless it has been drawn before. Equal bytes at two offsets are two records.
+pub fn Drawn.add(edit self, source: Source, take record: Record) {
+  if not @offsets.add(record.offset) { return }
+  @covered_bytes += min(record.bytes.size + source.delimiter.size, source.size - record.offset)
+  @records.push(record)
+}
+
+pub fn Drawn.is_all_of(self, source: Source) -> Bool { @covered_bytes == source.size }
+
+pub fn Drawn.into_records(take self) -> List<Record> { take @records }
