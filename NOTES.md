@@ -21,3 +21,5 @@
 - An empty source, or a count of 0, gives an empty uniform sample without any read.
 - A range is never empty, and is never trimmed to fit the budget, so some budget may be left unused.
 - A reply of the wrong size isn't charged to the budget, and the same range is still wanted.
+- A short record is found if both of its edges are in the bytes read around one offset, whether or
+  not it's drawn. The first one is reported, and the draw goes on.

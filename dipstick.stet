@@ -36,6 +36,9 @@ pub type Outcome =
   // The budget ran out, or you stopped early. A record that was only partly read is left out, and
   // that's likelier to be a long one.
   | partial(Sample)
+  // A record is shorter than `min_length`, and such records are drawn too rarely. What was drawn is
+  // still whole and distinct, but may be fewer records than you asked for.
+  | biased(Sample, too_short: Record)
 
 // The bytes that were supplied aren't as many as were asked for.
 pub data WrongSize { asked: Range, supplied: Size }
@@ -62,6 +65,7 @@ pub type Sampler {
   probe: Probe,
   drawn: Drawn = Drawn.new(),
   spent: Budget = Budget { reads: 0, bytes: 0 },
+  too_short: Record? = none,
 }
 
 pub fn Sampler.new(take source: Source, plan: Plan) -> Sampler fails BadDelimiter {
@@ -91,6 +95,10 @@ pub fn Sampler.supply(edit self, bytes: [u8]) fails WrongSize {
   @spent.reads += 1
   @spent.bytes += bytes.size
   @probe.extend(bytes)
+
+  // An offset seldom hits a short record, so its neighbors are checked too.
+  if @too_short is none { @too_short = @probe.window.first_short_record(@source) }
+
   match @probe.verdict(@source) {
     :needs_more => return
     :accepted(record) => @drawn.add(@source, record)
@@ -104,6 +112,7 @@ pub fn Sampler.supply(edit self, bytes: [u8]) fails WrongSize {
 pub fn Sampler.finish(take self) -> Outcome {
   is_complete = @is_complete()
   sample = Sample { records: @drawn.into_records(), spent: @spent }
+  if @too_short is some(record) { return :biased(sample, record) }
   if is_complete { :uniform(sample) } else { :partial(sample) }
 }
 

@@ -106,6 +106,31 @@ test "a budget can be spent to the last read and the last byte" {
   expect draw_lines(contents, 3, Plan { ..plan, budget: less }) is :partial(_)
 }
 
+test "a record that's one byte too short withdraws uniformity, wherever it is" {
+  (contents, offset) = each(("no\nyes\nyes", 0), ("yes\nno\nyes", 4), ("yes\nyes\nno", 8))
+  plan = Plan { count: 1, budget: ample, seed: each(0..10) }
+  expect draw_lines(contents, 2, plan) is :uniform(_)
+
+  :biased(sample, too_short) = draw_lines(contents, 3, plan) else panic("the sample isn't biased")
+  expect too_short == Record { offset, bytes: "no".bytes }
+  expect sample.records.size == 1
+}
+
+test "uniformity stays withdrawn, and the draw goes on" {
+  contents = "{"walrus\n".repeat(50)}\n{"walrus\n".repeat(50)}"
+  var sampler =
+    Sampler.new(lines(contents.size, 6), Plan { count: 80, budget: ample, seed: 1, reach: 20 })
+  var has_shown_blank = false
+  while sampler.next_range() is some(range) {
+    expect ((copy sampler).finish() is :biased(_, _)) == has_shown_blank
+    bytes = bytes_in(contents, range)
+    if bytes.contains("\n\n") { has_shown_blank = true }
+    sampler.supply(bytes)
+  }
+
+  expect sampler.finish() is :biased(sample, _) and sample.records.size == 80
+}
+
 test "a reply of the wrong size is refused, and can be given again" {
   var sampler = Sampler.new(lines(3, 3), Plan { count: 1, budget: ample, seed: 1 })
   asked = Range { offset: 0, size: 3 }

@@ -8,7 +8,7 @@
 import ./source { Range, Record, Source }
 import ./window { Window }
 
-pub type Probe { offset: Int, reach: Int, window: Window }
+pub type Probe { offset: Int, reach: Int, pub readonly window: Window }
 
 pub type Verdict = accepted(Record) | rejected | needs_more
 
@@ -38,6 +38,5 @@ pub fn Probe.verdict(self, source: Source) -> Verdict {
   start = @window.record_start(source, @offset) else return :rejected
   if @offset - start >= source.min_span() { return :rejected }
   length = @window.record_length(source, start) else return :needs_more
-  at = start - @window.start
-  :accepted(Record { offset: start, bytes: @window.bytes[at..at + length] })
+  :accepted(@window.record(start, length))
 }

@@ -1,6 +1,6 @@
 // Finds the edges of records in a small part of the source. All offsets are the source's own.
 
-import ./source { Source }
+import ./source { Record, Source }
 
 // The bytes of the source that begin at `start`.
 pub data Window { start: Size, bytes: List<u8> }
@@ -31,4 +31,27 @@ pub fn Window.record_length(self, source: Source, start: Int) -> Size? {
   rest = @bytes[start - @start..]
   if rest.find_bytes(source.delimiter) is some(length) { return length }
   if @end() == source.size { rest.size } else { none }
+}
+
+// Copies out a record whose edges have been found.
+pub fn Window.record(self, start: Size, length: Size) -> Record {
+  require @start <= start and start + length <= @end()
+
+  Record { offset: start, bytes: @bytes[start - @start..start - @start + length] }
+}
+
+// Returns the first record that can be seen whole from here and is shorter than was promised.
+pub fn Window.first_short_record(self, source: Source) -> Record? {
+  var start: Int = @start
+  if start > 0 {
+    start += (try @bytes.find_bytes(source.delimiter)) + source.delimiter.size
+  }
+
+  while start < @end() {
+    length = try @record_length(source, start)
+    if length < source.min_length { return @record(start, length) }
+    start += length + source.delimiter.size
+  }
+
+  none
 }

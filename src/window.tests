@@ -29,3 +29,23 @@ test "each offset leads to the record that a scan finds" (pieces: List<Piece>, k
     }
   }
 }
+
+test "the first short record with both edges in view is found" (
+  pieces: List<Piece>,
+  kind: Delimiter,
+  min_length: u8,
+  cuts: (u8, u8),
+) {
+  delimiter = kind.spelling.bytes
+  contents = model.assemble(pieces, delimiter)
+  start = Int(cuts.0) % (contents.size + 1)
+  end = contents.size - Int(cuts.1) % (contents.size - start + 1)
+  in_view = model.scan(contents, delimiter).filter(record => {
+    after_delimiter = record.offset + record.bytes.size + delimiter.size
+    start <= max(0, record.offset - delimiter.size) and min(contents.size, after_delimiter) <= end
+  })
+
+  window = Window { start, bytes: contents[start..end] }
+  found = window.first_short_record(Source { size: contents.size, delimiter, min_length })
+  expect found == in_view.first_where(record => record.bytes.size < min_length)
+}
