@@ -23,3 +23,5 @@
 - A reply of the wrong size isn't charged to the budget, and the same range is still wanted.
 - A short record is found if both of its edges are in the bytes read around one offset, whether or
   not it's drawn. The first one is reported, and the draw goes on.
+- An estimate that isn't exact is always more than the number of records drawn, and at most the
+  source's size. It's still given when the minimum was false, since it doesn't rely on it.

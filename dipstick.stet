@@ -7,6 +7,7 @@ pub module
 
 import random
 import ./src/drawn { Drawn }
+import ./src/estimate { Estimator }
 import ./src/probe { Probe }
 import ./src/source as sources
 
@@ -14,6 +15,7 @@ pub type Source = sources.Source
 pub type Range = sources.Range
 pub type Record = sources.Record
 pub type BadDelimiter = sources.BadDelimiter
+pub type Total = estimate.Total
 
 // An amount of reading: a number of ranges, and the total of their sizes.
 pub data Budget { reads: Size, bytes: Size }
@@ -27,6 +29,7 @@ pub data Plan {
 
 pub data Sample {
   records: List<Record>,  // In the order that they were drawn, which is random.
+  total: Total,           // How many records the source holds.
   spent: Budget,
 }
 
@@ -64,6 +67,7 @@ pub type Sampler {
   rng: random.Rng,
   probe: Probe,
   drawn: Drawn = Drawn.new(),
+  estimator: Estimator = Estimator.new(),
   spent: Budget = Budget { reads: 0, bytes: 0 },
   too_short: Record? = none,
 }
@@ -94,7 +98,9 @@ pub fn Sampler.supply(edit self, bytes: [u8]) fails WrongSize {
 
   @spent.reads += 1
   @spent.bytes += bytes.size
+  is_first_read = @probe.window.bytes.is_empty()
   @probe.extend(bytes)
+  if is_first_read { @estimator.add(@probe.share(@source)) }
 
   // An offset seldom hits a short record, so its neighbors are checked too.
   if @too_short is none { @too_short = @probe.window.first_short_record(@source) }
@@ -111,7 +117,8 @@ pub fn Sampler.supply(edit self, bytes: [u8]) fails WrongSize {
 // Returns what has been drawn. You can call it early, such as when a deadline has passed.
 pub fn Sampler.finish(take self) -> Outcome {
   is_complete = @is_complete()
-  sample = Sample { records: @drawn.into_records(), spent: @spent }
+  total = @estimator.total(@source, @drawn)
+  sample = Sample { records: @drawn.into_records(), total, spent: @spent }
   if @too_short is some(record) { return :biased(sample, record) }
   if is_complete { :uniform(sample) } else { :partial(sample) }
 }

@@ -51,6 +51,12 @@ test "a sample is made of distinct records that a scan finds" (
 
   scanned = model.scan(contents, delimiter)
   expect sample.records.size == min(count, scanned.size)
+  match sample.total {
+    :exactly(total) => expect total == scanned.size and count >= total
+    :about(total) => expect count < scanned.size and count < total <= contents.size
+    :unknown => expect count == 0 and scanned.size > 0
+  }
+
   expect sample.records.sorted_by(record => record.offset)
     == scanned.filter(record => sample.records.has(record))
 }
@@ -129,6 +135,45 @@ test "uniformity stays withdrawn, and the draw goes on" {
   }
 
   expect sampler.finish() is :biased(sample, _) and sample.records.size == 80
+}
+
+test "the estimate is close, though most of the bytes are in a few long records" {
+  contents = "{"otter\n".repeat(99)}{"x".repeat(2000)}\n".repeat(100)
+  sample =
+    uniform_sample(draw_lines(contents, 5, Plan { count: 1000, budget: ample, seed: each(0..5) }))
+  expect sample.total is :about(total) and 9200 <= total <= 10_800
+}
+
+test "a record that takes several reads is counted once" {
+  contents = "{"x".repeat(99)}\n".repeat(5000)
+  plan = Plan { count: 1000, budget: ample, seed: 1, reach: 0 }
+  expect uniform_sample(draw_lines(contents, 9, plan)).total is :about(total)
+    and 4600 <= total <= 5400
+}
+
+// A source that's made up as it's read, in which each line is its own number in 15 hex digits.
+fn numbered_lines(range: Range) -> List<u8> {
+  var text = ""
+  for number in range.offset / 16..=(range.offset + range.size) / 16 {
+    text.add("{number.hex(15)}\n")
+  }
+
+  bytes_in(text, Range { ..range, offset: range.offset % 16 })
+}
+
+test "the largest source takes one read for each record, if all are of the minimum length" {
+  plan = Plan { count: 1000, budget: Budget { reads: 1000, bytes: 513_000 }, seed: 1 }
+  sample = uniform_sample(draw(lines(1 << 56, 15), plan, numbered_lines))
+  expect sample.total == :about(1 << 52)
+  expect sample.records.all(record => record.bytes.parse_digits(16) == record.offset / 16)
+  expect 450 <= sample.records.count(record => record.offset < 1 << 55) <= 550
+}
+
+test "the largest minimum and reach don't overflow" {
+  most = 1 << 56
+  plan = Plan { count: most, budget: Budget { reads: 9, bytes: most }, seed: 1, reach: most }
+  expect draw_lines("a\nb", most, plan) is :biased(_, _)
+  expect Sampler.new(lines(most, most), plan).next_range() == Range { offset: 0, size: most }
 }
 
 test "a reply of the wrong size is refused, and can be given again" {

@@ -40,3 +40,14 @@ pub fn Probe.verdict(self, source: Source) -> Verdict {
   length = @window.record_length(source, start) else return :needs_more
   :accepted(@window.record(start, length))
 }
+
+// Returns how much of a record this offset stands for, once the first range has been read.
+//
+// Each record is shared equally among its offsets, or just its first `reach` offsets if it has
+// more. So its shares add up to 1 however long it is, and the first range is enough to know them.
+pub fn Probe.share(self, source: Source) -> F64 {
+  start = @window.record_start(source, @offset) else return 0.0
+  if @offset - start >= @reach { return 0.0 }
+  length = @window.record_length(source, start) else return 1.0 / F64(@reach)
+  1.0 / F64(min(length + source.delimiter.size, @reach))
+}

@@ -2,12 +2,16 @@ import ./model { Delimiter, Piece }
 
 type Small = Int where 0 <= it <= 12
 
+fn Probe.read_next(edit self, source: Source, contents: [u8]) {
+  range = @next_range(source)
+  @extend(contents[range.offset..range.offset + range.size])
+}
+
 // Reads for a probe until it has accepted or rejected its record.
 fn finished_probe(contents: [u8], source: Source, offset: Int, reach: Size) -> Probe {
   var probe = Probe.new(source, offset, reach)
   loop {
-    range = probe.next_range(source)
-    probe.extend(contents[range.offset..range.offset + range.size])
+    probe.read_next(source, contents)
     if probe.verdict(source) is not :needs_more { return probe }
   }
 }
@@ -39,4 +43,23 @@ test "an offset deep in a huge record is rejected after one small read" {
   probe = finished_probe(contents, source, 50_000, 16)
   expect probe.verdict(source) == :rejected
   expect probe.window.bytes.size == 33
+}
+
+test "over all offsets, the shares add up to the number of records, even if the promise is false" (
+  pieces: List<Piece>,
+  kind: Delimiter,
+  reach: Small,
+  min_length: Small,
+) {
+  delimiter = kind.spelling.bytes
+  contents = model.assemble(pieces, delimiter)
+  source = Source { size: contents.size, delimiter, min_length }
+  var shares = 0.0
+  for offset in 0..source.offset_count() {
+    var probe = Probe.new(source, offset, reach)
+    probe.read_next(source, contents)
+    shares += probe.share(source)
+  }
+
+  expect (shares - F64(model.scan(contents, delimiter).size)).abs() < 1e-9
 }

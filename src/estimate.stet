@@ -1,0 +1,41 @@
+// Estimates how many records the source holds, from every offset that was tried.
+
+import ./drawn { Drawn }
+import ./source { Source }
+
+pub type Total =
+  | exactly(Size)  // Every record was drawn.
+  | about(Size)
+  | unknown  // Nothing was read.
+
+pub Total is Shown {
+  fn text(self) -> Text {
+    match self {
+      :exactly(count) => "exactly {count}"
+      :about(count) => "about {count}"
+      :unknown => "an unknown number"
+    }
+  }
+}
+
+// The shares of all the source's offsets add up to its number of records, so the mean share of some
+// random ones, times the number of offsets, estimates it.
+pub type Estimator { probes: Int, shares: F64 }
+
+pub fn Estimator.new() -> Estimator { Estimator { probes: 0, shares: 0.0 } }
+
+pub fn Estimator.add(edit self, share: F64) {
+  @probes += 1
+  @shares += share
+}
+
+pub fn Estimator.total(self, source: Source, drawn: Drawn) -> Total {
+  if drawn.is_all_of(source) { return :exactly(drawn.records.size) }
+  if @probes == 0 { return :unknown }
+  scaled = @shares / F64(@probes) * F64(source.offset_count())
+  estimate = scaled.round().to_int() else panic("no share is more than 1")
+
+  // A few probes can suggest the impossible. There's at least one record that wasn't drawn, and
+  // each record takes up at least a byte.
+  :about(min(max(estimate, drawn.records.size + 1), source.size))
+}
