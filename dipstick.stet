@@ -47,7 +47,7 @@ pub type Outcome =
 pub data WrongSize { asked: Range, supplied: Size }
 
 pub WrongSize is Shown {
-  fn text(self) -> Text {
+  fn text(self) -> LogLine {
     "asked for {@asked.size} bytes at offset {@asked.offset}, but got {@supplied}"
   }
 }

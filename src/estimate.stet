@@ -9,7 +9,7 @@ pub type Total =
   | unknown  // Nothing was read.
 
 pub Total is Shown {
-  fn text(self) -> Text {
+  fn text(self) -> LogLine {
     match self {
       :exactly(count) => "exactly {count}"
       :about(count) => "about {count}"

@@ -23,7 +23,7 @@ pub fn Source.offset_count(self) -> Int { @size + @delimiter.size }
 pub type BadDelimiter = empty | overlaps_itself
 
 pub BadDelimiter is Shown {
-  fn text(self) -> Text {
+  fn text(self) -> LogLine {
     match self {
       :empty => "the delimiter is empty"
       :overlaps_itself => "the delimiter can overlap itself, so only a scan could find the records"

@@ -1,0 +1,58 @@
+// A program that uses the package. It prints random lines of a file, each after its offset.
+
+import cli
+import dipstick { Budget, Outcome, Plan, Sample, Source }
+import io
+
+// Prints random lines of a file without reading all of it.
+data Options {
+  file: cli.File,
+  count: Size = 10,  // how many lines to print
+  min_length: Size = 0,  // no line has fewer bytes than this, and a higher one saves reads
+  max_reads: Size = 1_000_000,  // the most ranges to read
+  max_bytes: Size = 1_000_000_000,  // the most bytes to read
+  seed: Int?,  // the same seed prints the same lines
+}
+
+Options is cli.Cli { file as "FILE", count as "-n --count" }
+
+fn draw_lines(options: Options) -> Outcome {
+  file = io.open(options.file.path())
+  source = Source { size: file.size(), delimiter: "\n".bytes, min_length: options.min_length }
+  plan = Plan {
+    count: options.count,
+    budget: Budget { reads: options.max_reads, bytes: options.max_bytes },
+    seed: options.seed else Random.below(Int.max_value()),
+  }
+
+  file.fail_if_changed(() => dipstick.draw(source, plan, range => {
+    file.read_exact(range.offset, range.size) else fail file.error(:changed)
+  }))
+}
+
+fn print_sample(sample: Sample) {
+  io.with_stdout(add => {
+    for record in sample.records { add(concat(["{record.offset}\t", record.bytes, "\n"])) }
+  })
+
+  Budget { reads, bytes } = sample.spent
+  Log.line("lines: {sample.records.size} of {sample.total}, reads: {reads}, bytes: {bytes}")
+}
+
+fn main() -> u8 {
+  options = cli.read<Options>("random-lines") catch e { return cli.report(e) }
+  match draw_lines(options) {
+    :uniform(sample) => {
+      print_sample(sample)
+      0
+    }
+    :partial(sample) => {
+      print_sample(sample)
+      io.report(1, "not uniform: the budget ran out")
+    }
+    :biased(sample, too_short) => {
+      print_sample(sample)
+      io.report(1, "not uniform: the line at {too_short.offset} has length {too_short.bytes.size}")
+    }
+  }
+}

@@ -1,0 +1,25 @@
+import server/scenarios { CommandResult, run_command, write_file }
+
+test "it prints each line after its offset" with scenarios {
+  scenarios.run(main, autostart: false, () => {
+    write_file("birds", "heron\ngull\ntern")
+    result = run_command("birds --min-length 4")
+    expect result.exit_code == 0
+    expect result.stdout.lines().sorted() == ["0\theron", "11\ttern", "6\tgull"]
+    expect result.stderr.starts_with("lines: 3 of exactly 3,")
+  })
+}
+
+test "it says why a sample isn't uniform" with scenarios {
+  (options, reason) = each(
+    ("--min-length 5", "the line at 6 has length 4"),
+    ("--max-reads 2", "the budget ran out"),
+    ("--max-bytes 2", "the budget ran out"),
+  )
+
+  scenarios.run(main, autostart: false, () => {
+    write_file("birds", "heron\ngull\ntern")
+    result = run_command("birds {options}")
+    expect result.exit_code == 1 and result.stderr.ends_with("not uniform: {reason}\n")
+  })
+}
