@@ -55,22 +55,40 @@ pub WrongSize is Shown {
 // Draws a sample. `read_range` has to return exactly the bytes of the range that it's given.
 pub fn draw<E>(source: Source, plan: Plan, read_range: fn(Range) -> List<u8> fails E) -> Outcome
     fails E | BadDelimiter | WrongSize {
+  claim ask.calls.size <= plan.budget.reads
+  claim before ask(range, _) { range.offset + range.size <= source.size }
+  claim if succeeds { drawn.are_distinct(sample_in(result).records) }
+
   var sampler = Sampler.new(source, plan)
-  while sampler.next_range() is some(range) { sampler.supply(read_range(range)) }
+  while sampler.next_range() is some(range) {
+    decreases sampler.plan.budget.reads - sampler.spent.reads
+    invariant sampler.plan == plan and sampler.source == source
+    invariant sampler.spent.reads == ask.calls.size
+
+    sampler.supply(ask(range, read_range))
+  }
+
   sampler.finish()
+}
+
+// Every read goes through here, since a claim can count a function's calls but not a parameter's.
+fn ask<E>(range: Range, read_range: fn(Range) -> List<u8> fails E) -> List<u8> fails E {
+  read_range(range)
 }
 
 // A draw in progress. Call `supply` with the bytes of each `next_range`, and then `finish`.
 pub type Sampler {
-  source: Source,
-  plan: Plan,
+  pub readonly source: Source,
+  pub readonly plan: Plan,
   rng: random.Rng,
   probe: Probe,
   drawn: Drawn = Drawn.new(),
   estimator: Estimator = Estimator.new(),
-  spent: Budget = Budget { reads: 0, bytes: 0 },
+  pub readonly spent: Budget = Budget { reads: 0, bytes: 0 },
   too_short: Record? = none,
 }
+  claim @spent.reads <= @plan.budget.reads and @spent.bytes <= @plan.budget.bytes
+  claim @drawn.records.size <= @plan.count
 
 pub fn Sampler.new(take source: Source, plan: Plan) -> Sampler fails BadDelimiter {
   sources.check_delimiter(source.delimiter)
@@ -86,6 +104,11 @@ fn random_probe(source: Source, reach: Size, edit rng: random.Rng) -> Probe {
 // Returns the range to read next, and the same one until it's supplied. Returns none once the
 // sample is complete, or if that range doesn't fit in what's left of the budget.
 pub fn Sampler.next_range(self) -> Range? {
+  claim if result is some(range) { range.offset + range.size <= @source.size }
+  claim if result is some(range) {
+    @spent.reads < @plan.budget.reads and @spent.bytes + range.size <= @plan.budget.bytes
+  }
+
   if @is_complete() or @spent.reads == @plan.budget.reads { return none }
   range = @probe.next_range(@source)
   if range.size <= @plan.budget.bytes - @spent.bytes { range } else { none }
@@ -93,6 +116,12 @@ pub fn Sampler.next_range(self) -> Range? {
 
 // Takes the bytes of `next_range`. If it fails, nothing has changed, and you can supply them again.
 pub fn Sampler.supply(edit self, bytes: [u8]) fails WrongSize {
+  claim succeeds == ((old self).next_range() is some(range) and range.size == bytes.size)
+  claim if fails { identical(self, old self) }
+  claim if succeeds {
+    @spent.reads == old @spent.reads + 1 and @spent.bytes == old @spent.bytes + bytes.size
+  }
+
   asked = @next_range() else panic("bytes were supplied when no range was asked for")
   if bytes.size != asked.size { fail WrongSize { asked, supplied: bytes.size } }
 
@@ -116,6 +145,8 @@ pub fn Sampler.supply(edit self, bytes: [u8]) fails WrongSize {
 
 // Returns what has been drawn. You can call it early, such as when a deadline has passed.
 pub fn Sampler.finish(take self) -> Outcome {
+  claim drawn.are_distinct(sample_in(result).records)
+
   is_complete = @is_complete()
   total = @estimator.total(@source, @drawn)
   sample = Sample { records: @drawn.into_records(), total, spent: @spent }
@@ -125,4 +156,12 @@ pub fn Sampler.finish(take self) -> Outcome {
 
 fn Sampler.is_complete(self) -> Bool {
   @drawn.records.size == @plan.count or @drawn.is_all_of(@source)
+}
+
+// The claims above are written in these terms.
+
+pub spec fn sample_in(outcome: Outcome) -> Sample {
+  match outcome {
+    :uniform(sample) | :partial(sample) | :biased(sample, _) => sample
+  }
 }

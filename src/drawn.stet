@@ -7,6 +7,14 @@ pub type Drawn {
   offsets: Set<Size>,
   covered_bytes: Int,  // How much of the source these records and their delimiters take up.
 }
+  claim every record in @records { @offsets.has(record.offset) }
+  claim are_distinct(@records)
+
+pub spec fn are_distinct(records: [Record]) -> Bool {
+  every i in 0..records.size {
+    every j in 0..i { records[i].offset != records[j].offset }
+  }
+}
 
 pub fn Drawn.new() -> Drawn { Drawn { records: [], offsets: Set(), covered_bytes: 0 } }
 
