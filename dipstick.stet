@@ -9,6 +9,7 @@ import random
 import ./src/drawn { Drawn }
 import ./src/estimate { Estimator }
 import ./src/probe { Probe }
+import ./src/records { is_record }
 import ./src/source as sources
 
 pub type Source = sources.Source
@@ -58,12 +59,20 @@ pub fn draw<E>(source: Source, plan: Plan, read_range: fn(Range) -> List<u8> fai
   claim ask.calls.size <= plan.budget.reads
   claim before ask(range, _) { range.offset + range.size <= source.size }
   claim if succeeds { drawn.are_distinct(sample_in(result).records) }
+  claim every contents: [u8] {
+    if succeeds and contents.size == source.size and replies_match(contents) {
+      every record in sample_in(result).records { is_record(contents, source.delimiter, record) }
+    }
+  }
 
   var sampler = Sampler.new(source, plan)
   while sampler.next_range() is some(range) {
     decreases sampler.plan.budget.reads - sampler.spent.reads
     invariant sampler.plan == plan and sampler.source == source
     invariant sampler.spent.reads == ask.calls.size
+    invariant every contents: [u8] {
+      if contents.size == source.size and replies_match(contents) { sampler.agrees_with(contents) }
+    }
 
     sampler.supply(ask(range, read_range))
   }
@@ -91,6 +100,10 @@ pub type Sampler {
   claim @drawn.records.size <= @plan.count
 
 pub fn Sampler.new(take source: Source, plan: Plan) -> Sampler fails BadDelimiter {
+  claim every contents: [u8] {
+    if succeeds and contents.size == result.source.size { result.agrees_with(contents) }
+  }
+
   sources.check_delimiter(source.delimiter)
   var rng = random.new(plan.seed)
   probe = random_probe(source, plan.reach, edit rng)
@@ -120,6 +133,14 @@ pub fn Sampler.supply(edit self, bytes: [u8]) fails WrongSize {
   claim if fails { identical(self, old self) }
   claim if succeeds {
     @spent.reads == old @spent.reads + 1 and @spent.bytes == old @spent.bytes + bytes.size
+  }
+
+  claim every contents: [u8] {
+    if (old self).agrees_with(contents)
+        and (old self).next_range() is some(range)
+        and appears_at(contents, bytes, range.offset) {
+      @agrees_with(contents)
+    }
   }
 
   asked = @next_range() else panic("bytes were supplied when no range was asked for")
@@ -164,4 +185,15 @@ pub spec fn sample_in(outcome: Outcome) -> Sample {
   match outcome {
     :uniform(sample) | :partial(sample) | :biased(sample, _) => sample
   }
+}
+
+// Whether all that a sampler holds is true of a source with these contents.
+pub spec fn Sampler.agrees_with(self, contents: [u8]) -> Bool {
+  @probe.window.shows(@source, contents)
+    and every record in @drawn.records { is_record(contents, @source.delimiter, record) }
+}
+
+// Whether every reply so far came from these contents.
+spec fn replies_match(contents: [u8]) -> Bool {
+  every ask(range, _) returned bytes { appears_at(contents, bytes, range.offset) }
 }

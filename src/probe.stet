@@ -5,6 +5,7 @@
 // serves as the coin: the record is accepted if the offset is among its first min_span. That's
 // exact, and it rejects a huge record without reading to either end of it.
 
+import ./records { is_record }
 import ./source { Range, Record, Source }
 import ./window { Window }
 
@@ -34,6 +35,12 @@ pub fn Probe.next_range(self, source: Source) -> Range {
 pub fn Probe.extend(edit self, bytes: [u8]) { @window.bytes.extend(bytes) }
 
 pub fn Probe.verdict(self, source: Source) -> Verdict {
+  claim every contents: [u8] {
+    if @window.shows(source, contents) and result is :accepted(record) {
+      is_record(contents, source.delimiter, record)
+    }
+  }
+
   if @window.end() < min(@offset, source.size) { return :needs_more }
   start = @window.record_start(source, @offset) else return :rejected
   if @offset - start >= source.min_span() { return :rejected }

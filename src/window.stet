@@ -1,5 +1,6 @@
 // Finds the edges of records in a small part of the source. All offsets are the source's own.
 
+import ./records { is_record, runs_to, starts_record }
 import ./source { Record, Source }
 
 // The bytes of the source that begin at `start`.
@@ -13,6 +14,14 @@ pub fn Window.end(self) -> Int { @start + @bytes.size }
 // the last record's missing delimiter, and belong to no record if it isn't missing.
 pub fn Window.record_start(self, source: Source, offset: Int) -> Size? {
   require @start <= min(offset, source.size) <= @end()
+
+  claim every contents: [u8] {
+    if @shows(source, contents) and result is some(found) {
+      starts_record(contents, source.delimiter, found)
+    }
+  } by {
+    same_delimiters(self, source, contents)
+  }
 
   before = @bytes[..min(offset, source.size) - @start]
   start = match before.find_last_bytes(source.delimiter) {
@@ -28,6 +37,14 @@ pub fn Window.record_start(self, source: Source, offset: Int) -> Size? {
 pub fn Window.record_length(self, source: Source, start: Int) -> Size? {
   require @start <= start <= @end()
 
+  claim every contents: [u8] {
+    if @shows(source, contents) and result is some(found) {
+      runs_to(contents, source.delimiter, start, start + found)
+    }
+  } by {
+    same_delimiters(self, source, contents)
+  }
+
   rest = @bytes[start - @start..]
   if rest.find_bytes(source.delimiter) is some(length) { return length }
   if @end() == source.size { rest.size } else { none }
@@ -36,6 +53,10 @@ pub fn Window.record_length(self, source: Source, start: Int) -> Size? {
 // Copies out a record whose edges have been found.
 pub fn Window.record(self, start: Size, length: Size) -> Record {
   require @start <= start and start + length <= @end()
+
+  claim every contents: [u8] {
+    if appears_at(contents, @bytes, @start) { appears_at(contents, result.bytes, start) }
+  }
 
   Record { offset: start, bytes: @bytes[start - @start..start - @start + length] }
 }
@@ -54,4 +75,18 @@ pub fn Window.first_short_record(self, source: Source) -> Record? {
   }
 
   none
+}
+
+// Whether this is a true part of a source with these contents.
+pub spec fn Window.shows(self, source: Source, contents: [u8]) -> Bool {
+  contents.size == source.size and appears_at(contents, @bytes, @start)
+}
+
+proof fn same_delimiters(window: Window, source: Source, contents: [u8]) {
+  require window.shows(source, contents)
+
+  claim every at in window.start..window.end() - source.delimiter.size + 1 {
+    appears_at(contents, source.delimiter, at)
+      == appears_at(window.bytes, source.delimiter, at - window.start)
+  }
 }

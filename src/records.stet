@@ -1,0 +1,22 @@
+// What it means to be a record, in terms of the source's whole contents. Only claims use this.
+
+import ./source { Record }
+
+pub spec fn starts_record(contents: [u8], delimiter: [u8], start: Int) -> Bool {
+  0 <= start < contents.size
+    and (start == 0 or appears_at(contents, delimiter, start - delimiter.size))
+}
+
+// Whether the first delimiter from `start`, or else the end of the source, is at `end`.
+pub spec fn runs_to(contents: [u8], delimiter: [u8], start: Int, end: Int) -> Bool {
+  start <= end
+    and (end == contents.size or appears_at(contents, delimiter, end))
+    and every at in start..end { not appears_at(contents, delimiter, at) }
+}
+
+// Whether a record is whole, and matches the source byte for byte.
+pub spec fn is_record(contents: [u8], delimiter: [u8], record: Record) -> Bool {
+  starts_record(contents, delimiter, record.offset)
+    and runs_to(contents, delimiter, record.offset, record.offset + record.bytes.size)
+    and appears_at(contents, record.bytes, record.offset)
+}
