@@ -1,6 +1,6 @@
 // What it means to be a record, in terms of the source's whole contents. Only claims use this.
 
-import ./source { Record }
+import ./source { Record, cannot_overlap }
 
 pub spec fn starts_record(contents: [u8], delimiter: [u8], start: Int) -> Bool {
   0 <= start < contents.size
@@ -19,4 +19,24 @@ pub spec fn is_record(contents: [u8], delimiter: [u8], record: Record) -> Bool {
   starts_record(contents, delimiter, record.offset)
     and runs_to(contents, delimiter, record.offset, record.offset + record.bytes.size)
     and appears_at(contents, record.bytes, record.offset)
+}
+
+// No other delimiter shares a byte with the one at `at`.
+pub proof fn stands_apart(contents: [u8], delimiter: [u8], at: Int) {
+  require cannot_overlap(delimiter)
+
+  claim every other in at - delimiter.size + 1..at + delimiter.size {
+    if appears_at(contents, delimiter, at) and appears_at(contents, delimiter, other) {
+      other == at
+    }
+  } by {
+    overlap_is_shared(contents, delimiter, min(at, other), max(at, other) - min(at, other))
+  }
+}
+
+proof fn overlap_is_shared(contents: [u8], delimiter: [u8], at: Int, shift: Int) {
+  require 0 <= shift < delimiter.size
+  require appears_at(contents, delimiter, at), appears_at(contents, delimiter, at + shift)
+
+  claim delimiter[shift..] == delimiter[..delimiter.size - shift]
 }

@@ -34,8 +34,16 @@ pub BadDelimiter is Shown {
 // Fails unless every occurrence of the delimiter is sure to end a record. In a long run of bars,
 // which pairs count as "||" depends on where the run began, and a small range can't show that.
 pub fn check_delimiter(delimiter: [u8]) fails BadDelimiter {
+  claim succeeds == cannot_overlap(delimiter)
+
   if delimiter.is_empty() { fail :empty }
   for shift in 1..delimiter.size {
     if delimiter[shift..] == delimiter[..delimiter.size - shift] { fail :overlaps_itself }
+  }
+}
+
+pub spec fn cannot_overlap(delimiter: [u8]) -> Bool {
+  delimiter.size > 0 and every shift in 1..delimiter.size {
+    delimiter[shift..] != delimiter[..delimiter.size - shift]
   }
 }

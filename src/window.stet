@@ -1,7 +1,7 @@
 // Finds the edges of records in a small part of the source. All offsets are the source's own.
 
 import ./records { is_record, runs_to, starts_record }
-import ./source { Record, Source }
+import ./source { Record, Source, cannot_overlap }
 
 // The bytes of the source that begin at `start`.
 pub data Window { start: Size, bytes: List<u8> }
@@ -80,6 +80,31 @@ pub fn Window.first_short_record(self, source: Source) -> Record? {
 // Whether this is a true part of a source with these contents.
 pub spec fn Window.shows(self, source: Source, contents: [u8]) -> Bool {
   contents.size == source.size and appears_at(contents, @bytes, @start)
+}
+
+// An offset leads to its own record, if that record's start is in view.
+pub proof fn finds_own_start(
+  window: Window,
+  source: Source,
+  contents: [u8],
+  start: Int,
+  end: Int,
+  offset: Int,
+) {
+  require window.shows(source, contents), cannot_overlap(source.delimiter)
+  require starts_record(contents, source.delimiter, start),
+    runs_to(contents, source.delimiter, start, end)
+  require start <= offset < end + source.delimiter.size
+  require window.start <= max(0, start - source.delimiter.size),
+    min(offset, source.size) <= window.end()
+
+  claim window.record_start(source, offset) is some(found) and found == start
+
+  same_delimiters(window, source, contents)
+  records.stands_apart(contents, source.delimiter, start - source.delimiter.size)
+  before = window.bytes[..min(offset, source.size) - window.start]
+  prove start == 0
+    or appears_at(before, source.delimiter, start - source.delimiter.size - window.start)
 }
 
 proof fn same_delimiters(window: Window, source: Source, contents: [u8]) {
