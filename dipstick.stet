@@ -9,7 +9,7 @@ import random
 import ./src/drawn { Drawn }
 import ./src/estimate { Estimator }
 import ./src/probe { Probe }
-import ./src/records { is_record }
+import ./src/records { is_record, keeps_promise }
 import ./src/source as sources
 
 pub type Source = sources.Source
@@ -65,13 +65,27 @@ pub fn draw<E>(source: Source, plan: Plan, read_range: fn(Range) -> List<u8> fai
     }
   }
 
+  // A sample is called biased if any range held a short record, and only if the source has one.
+  claim every contents: [u8] {
+    if succeeds and contents.size == source.size and replies_match(contents) {
+      if result is :biased(_, too_short) {
+        is_short_record(contents, source, too_short)
+      } else {
+        replies_keep_promise(contents, source)
+      }
+    }
+  }
+
   var sampler = Sampler.new(source, plan)
   while sampler.next_range() is some(range) {
     decreases sampler.plan.budget.reads - sampler.spent.reads
     invariant sampler.plan == plan and sampler.source == source
     invariant sampler.spent.reads == ask.calls.size
     invariant every contents: [u8] {
-      if contents.size == source.size and replies_match(contents) { sampler.agrees_with(contents) }
+      if contents.size == source.size and replies_match(contents) {
+        sampler.agrees_with(contents)
+          and (sampler.too_short is not none or replies_keep_promise(contents, source))
+      }
     }
 
     sampler.supply(ask(range, read_range))
@@ -136,10 +150,14 @@ pub fn Sampler.supply(edit self, bytes: [u8]) fails WrongSize {
   }
 
   claim every contents: [u8] {
-    if (old self).agrees_with(contents)
+    if succeeds
+        and (old self).agrees_with(contents)
         and (old self).next_range() is some(range)
         and appears_at(contents, bytes, range.offset) {
       @agrees_with(contents)
+        and if @too_short is none {
+          keeps_promise(contents, @source, range.offset, range.offset + range.size)
+        }
     }
   }
 
@@ -191,9 +209,21 @@ pub spec fn sample_in(outcome: Outcome) -> Sample {
 pub spec fn Sampler.agrees_with(self, contents: [u8]) -> Bool {
   @probe.window.shows(@source, contents)
     and every record in @drawn.records { is_record(contents, @source.delimiter, record) }
+    and if @too_short is some(record) { is_short_record(contents, @source, record) }
+}
+
+spec fn is_short_record(contents: [u8], source: Source, record: Record) -> Bool {
+  is_record(contents, source.delimiter, record) and record.bytes.size < source.min_length
 }
 
 // Whether every reply so far came from these contents.
 spec fn replies_match(contents: [u8]) -> Bool {
   every ask(range, _) returned bytes { appears_at(contents, bytes, range.offset) }
+}
+
+// Whether no range so far has held a short record.
+spec fn replies_keep_promise(contents: [u8], source: Source) -> Bool {
+  every ask(range, _) returned _ {
+    keeps_promise(contents, source, range.offset, range.offset + range.size)
+  }
 }

@@ -1,6 +1,6 @@
 // What it means to be a record, in terms of the source's whole contents. Only claims use this.
 
-import ./source { Record, cannot_overlap }
+import ./source { Record, Source, cannot_overlap }
 
 pub spec fn starts_record(contents: [u8], delimiter: [u8], start: Int) -> Bool {
   0 <= start < contents.size
@@ -19,6 +19,30 @@ pub spec fn is_record(contents: [u8], delimiter: [u8], record: Record) -> Bool {
   starts_record(contents, delimiter, record.offset)
     and runs_to(contents, delimiter, record.offset, record.offset + record.bytes.size)
     and appears_at(contents, record.bytes, record.offset)
+}
+
+// Whether every record that lies in `from..to`, with the delimiters around it, is long enough.
+pub spec fn keeps_promise(contents: [u8], source: Source, from: Int, to: Int) -> Bool {
+  every start in from..to {
+    every end in start..start + source.min_length {
+      not lies_in(contents, source.delimiter, start, end, from, to)
+    }
+  }
+}
+
+// Whether `start..end` is a record, and `from..to` holds it and the delimiters around it.
+pub spec fn lies_in(
+  contents: [u8],
+  delimiter: [u8],
+  start: Int,
+  end: Int,
+  from: Int,
+  to: Int,
+) -> Bool {
+  starts_record(contents, delimiter, start)
+    and runs_to(contents, delimiter, start, end)
+    and from <= max(0, start - delimiter.size)
+    and min(contents.size, end + delimiter.size) <= to
 }
 
 // No other delimiter shares a byte with the one at `at`.

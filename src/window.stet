@@ -1,6 +1,6 @@
 // Finds the edges of records in a small part of the source. All offsets are the source's own.
 
-import ./records { is_record, runs_to, starts_record }
+import ./records { is_record, keeps_promise, lies_in, runs_to, starts_record }
 import ./source { Record, Source, cannot_overlap }
 
 // The bytes of the source that begin at `start`.
@@ -63,23 +63,72 @@ pub fn Window.record(self, start: Size, length: Size) -> Record {
 
 // Returns the first record that can be seen whole from here and is shorter than was promised.
 pub fn Window.first_short_record(self, source: Source) -> Record? {
-  var start: Int = @start
-  if start > 0 {
-    start += (try @bytes.find_bytes(source.delimiter)) + source.delimiter.size
+  claim if result is some(found) { found.bytes.size < source.min_length }
+  claim every contents: [u8] {
+    if @shows(source, contents) {
+      match result {
+        some(found) => is_record(contents, source.delimiter, found)
+        none => keeps_promise(contents, source, @start, @end())
+      }
+    }
+  } by {
+    same_delimiters(self, source, contents)
   }
 
+  var start = try @first_edge(source)
   while start < @end() {
+    invariant every contents: [u8] {
+      if @shows(source, contents) { @is_checked_to(source, contents, start) }
+    }
+
     length = try @record_length(source, start)
     if length < source.min_length { return @record(start, length) }
+    prove every contents: [u8] {
+      if @shows(source, contents) {
+        @is_checked_to(source, contents, start + length + source.delimiter.size)
+      }
+    } by {
+      records.stands_apart(contents, source.delimiter, start - source.delimiter.size)
+    }
+
     start += length + source.delimiter.size
   }
 
   none
 }
 
-// Whether this is a true part of a source with these contents.
+// Returns the first offset that can be seen to follow a delimiter, or to begin the source.
+fn Window.first_edge(self, source: Source) -> Int? {
+  claim every contents: [u8] {
+    if @shows(source, contents) {
+      match result {
+        some(edge) => @is_checked_to(source, contents, edge)
+        none => keeps_promise(contents, source, @start, @end())
+      }
+    }
+  } by {
+    same_delimiters(self, source, contents)
+  }
+
+  if @start == 0 { return 0 }
+  @start + (try @bytes.find_bytes(source.delimiter)) + source.delimiter.size
+}
+
+// Whether this is a true part of a source that has these contents and an allowed delimiter.
 pub spec fn Window.shows(self, source: Source, contents: [u8]) -> Bool {
-  contents.size == source.size and appears_at(contents, @bytes, @start)
+  contents.size == source.size
+    and appears_at(contents, @bytes, @start)
+    and cannot_overlap(source.delimiter)
+}
+
+// Whether `next` is the edge of a record, and no short record in view starts before it.
+spec fn Window.is_checked_to(self, source: Source, contents: [u8], next: Int) -> Bool {
+  (next >= contents.size or starts_record(contents, source.delimiter, next))
+    and every start in @start..next {
+      every end in start..start + source.min_length {
+        not lies_in(contents, source.delimiter, start, end, @start, @end())
+      }
+    }
 }
 
 // An offset leads to its own record, if that record's start is in view.
@@ -91,7 +140,7 @@ pub proof fn finds_own_start(
   end: Int,
   offset: Int,
 ) {
-  require window.shows(source, contents), cannot_overlap(source.delimiter)
+  require window.shows(source, contents)
   require starts_record(contents, source.delimiter, start),
     runs_to(contents, source.delimiter, start, end)
   require start <= offset < end + source.delimiter.size
