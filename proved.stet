@@ -45,11 +45,9 @@ pub fn try_offset(
   claim (result is some(record) and record.offset == start) == (start <= offset < start + chances)
 
   var probe = Probe.new(source, offset, reach)
-  spec first = probe
   loop {
     decreases source.size - probe.window.end()
     invariant probe.window.shows(source, contents)
-    invariant probe.window.start == first.window.start
 
     range = probe.next_range(source)
     probe.extend(contents[range.offset..range.offset + range.size])

@@ -19,8 +19,6 @@ pub fn Window.record_start(self, source: Source, offset: Int) -> Size? {
     if @shows(source, contents) and result is some(found) {
       starts_record(contents, source.delimiter, found)
     }
-  } by {
-    same_delimiters(self, source, contents)
   }
 
   before = @bytes[..min(offset, source.size) - @start]
