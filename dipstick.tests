@@ -189,6 +189,27 @@ test "a reply of the wrong size is refused, and can be given again" {
   expect sample.spent == Budget { reads: 1, bytes: 3 }
 }
 
+test "replies that contradict each other cause no panic or overspending" (
+  pieces: List<Piece>,
+  kind: Delimiter,
+  size: Size,
+  min_length: Small,
+  reach: Small,
+  seed: Int,
+) {
+  delimiter = kind.spelling.bytes
+  noise = model.assemble(pieces + [:word], delimiter)
+  plan = Plan { count: 20, budget: Budget { reads: 100, bytes: 5000 }, seed, reach }
+  var spent = Budget { reads: 0, bytes: 0 }
+  _ = draw(Source { size, delimiter, min_length }, plan, range => {
+    spent.reads += 1
+    spent.bytes += range.size
+    List.filled_by(range.size, at => noise[(spent.bytes + at) % noise.size])
+  })
+
+  expect spent.reads <= 100 and spent.bytes <= 5000
+}
+
 data Offline {}
 
 fn offline(_range: Range) -> List<u8> { fail Offline {} }

@@ -61,6 +61,9 @@ pub fn Window.record(self, start: Size, length: Size) -> Record {
 
 // Returns the first record that can be seen whole from here and is shorter than was promised.
 pub fn Window.first_short_record(self, source: Source) -> Record? {
+  require source.delimiter.size > 0
+
+  claim terminates
   claim if result is some(found) { found.bytes.size < source.min_length }
   claim every contents: [u8] {
     if @shows(source, contents) {
@@ -75,6 +78,7 @@ pub fn Window.first_short_record(self, source: Source) -> Record? {
 
   var start = try @first_edge(source)
   while start < @end() {
+    decreases @end() - start
     invariant every contents: [u8] {
       if @shows(source, contents) { @is_checked_to(source, contents, start) }
     }
