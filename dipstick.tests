@@ -61,6 +61,57 @@ test "a sample is made of distinct records that a scan finds" (
     == scanned.filter(record => sample.records.has(record))
 }
 
+test "a seed draws the same records as it would from a scan, whatever the reach" (
+  pieces: List<Piece>,
+  kind: Delimiter,
+  count: Small,
+  reach: Small,
+  slack: Small,
+  seed: Int,
+) {
+  delimiter = kind.spelling.bytes
+  contents = model.assemble(pieces, delimiter)
+  shortest = model.scan(contents, delimiter).map(record => record.bytes.size).min() else 0
+  source = Source { size: contents.size, delimiter, min_length: max(0, shortest - slack) }
+  plan = Plan { count, budget: ample, seed, reach }
+  sample = uniform_sample(draw(source, plan, range => bytes_in(contents, range)))
+  expect sample.records == model.sample(contents, source, count, seed)
+}
+
+test "a record of a megabyte is drawn by the same seeds as from a scan, in a few reads" {
+  contents = [1 << 20, 4096, 1000, 70_000].map(length => "x".repeat(length)).join("\n")
+  plan = Plan { count: 4, budget: ample, seed: each(0..3) }
+  var read_to = -1, follow_ups = 0, most_follow_ups = 0
+  outcome = draw(lines(contents.size, 1000), plan, range => {
+    follow_ups = if range.offset == read_to { follow_ups + 1 } else { 0 }
+    most_follow_ups = max(most_follow_ups, follow_ups)
+    read_to = range.offset + range.size
+    bytes_in(contents, range)
+  })
+
+  expect uniform_sample(outcome).records
+    == model.sample(contents, lines(contents.size, 1000), plan.count, plan.seed)
+
+  // A first range has over 1,000 bytes, and doubling that 11 times covers a megabyte.
+  expect most_follow_ups <= 11
+}
+
+test "a last record of the minimum length is as likely as any other, even without its delimiter" {
+  delimiter = each("\r\n", "</row>")
+  contents = ["otter", "a", "z"].join(delimiter) + each("", delimiter)
+  source = Source { size: contents.size, delimiter: delimiter.bytes, min_length: 1 }
+  var tally = Map<Size, Int>()
+  for seed in 0..3000 {
+    plan = Plan { count: 1, budget: ample, seed }
+    sample = uniform_sample(draw(source, plan, range => bytes_in(contents, range)))
+    tally.increment(sample.records[0].offset)
+  }
+
+  // With 2 degrees of freedom, a fair draw's chi-squared is above 13.8 once in a thousand.
+  expect tally.size == 3
+  expect tally.values().sum(seen => F64(seen - 1000).powi(2) / 1000.0) < 13.8
+}
+
 test "every ordered pair of records is as likely as any other, whatever their lengths" {
   contents = "{"a".repeat(40)}\nbb\n{"c".repeat(12)}\ndd"
   var tally = Map<List<Size>, Int>()

@@ -1,6 +1,7 @@
 // A plain version for tests to compare with, which scans the whole source from its first byte.
 
-import ./source { Record }
+import random
+import ./source { Record, Source }
 
 pub fn scan(contents: [u8], delimiter: [u8]) -> List<Record> {
   var records = List<Record>(), offset = 0
@@ -10,6 +11,20 @@ pub fn scan(contents: [u8], delimiter: [u8]) -> List<Record> {
   }
 
   records
+}
+
+// The records that a seed draws from a source that keeps its promise, given enough budget.
+pub fn sample(contents: [u8], source: Source, count: Size, seed: Int) -> List<Record> {
+  chances = source.min_length + source.delimiter.size
+  var left = scan(contents, source.delimiter), drawn = List<Record>(), rng = random.new(seed)
+  while drawn.size < count and not left.is_empty() {
+    offset = rng.below(contents.size + source.delimiter.size)
+    if left.find_where(record => record.offset <= offset < record.offset + chances) is some(at) {
+      drawn.push(left.remove(at))
+    }
+  }
+
+  drawn
 }
 
 pub table Delimiter | spelling: Str {
