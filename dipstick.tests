@@ -195,6 +195,17 @@ test "the estimate is close, though most of the bytes are in a few long records"
   expect sample.total is :about(total) and 9200 <= total <= 10_800
 }
 
+test "a few records of one length are estimated rightly, whether or not the minimum is true" {
+  contents = List.filled(6, "x".repeat(10)).join("</record>")
+  source = Source { size: contents.size, delimiter: "</record>".bytes, min_length: each(0, 10, 12) }
+  plan = Plan { count: 2, budget: ample, seed: each(0..10) }
+  total = match draw(source, plan, range => bytes_in(contents, range)) {
+    :uniform(sample) | :partial(sample) | :biased(sample, _) => sample.total
+  }
+
+  expect total == :about(6)
+}
+
 test "a record that takes several reads is counted once" {
   contents = "{"x".repeat(99)}\n".repeat(5000)
   plan = Plan { count: 1000, budget: ample, seed: 1, reach: 0 }
