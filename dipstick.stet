@@ -58,6 +58,17 @@ pub fn draw<E>(source: Source, plan: Plan, read_range: fn(Range) -> List<u8> fai
     fails E | BadDelimiter | WrongSize {
   claim ask.calls.size <= plan.budget.reads
   claim before ask(range, _) { range.offset + range.size <= source.size }
+
+  // The sizes of the ranges add up to no more than the budget, even if the draw goes on to fail.
+  claim before ask(range, _) {
+    replies_have_right_sizes() and bytes_received() + range.size <= plan.budget.bytes
+  }
+
+  claim if succeeds {
+    sample_in(result).spent.reads == ask.calls.size
+      and sample_in(result).spent.bytes == bytes_received()
+  }
+
   claim if succeeds { drawn.are_distinct(sample_in(result).records) }
   claim every contents: [u8] {
     if succeeds and contents.size == source.size and replies_match(contents) {
@@ -81,6 +92,7 @@ pub fn draw<E>(source: Source, plan: Plan, read_range: fn(Range) -> List<u8> fai
     decreases sampler.plan.budget.reads - sampler.spent.reads
     invariant sampler.plan == plan and sampler.source == source
     invariant sampler.spent.reads == ask.calls.size
+    invariant sampler.spent.bytes == bytes_received() and replies_have_right_sizes()
     invariant every contents: [u8] {
       if contents.size == source.size and replies_match(contents) {
         sampler.agrees_with(contents)
@@ -214,6 +226,13 @@ pub spec fn Sampler.agrees_with(self, contents: [u8]) -> Bool {
 
 spec fn is_short_record(contents: [u8], source: Source, record: Record) -> Bool {
   is_record(contents, source.delimiter, record) and record.bytes.size < source.min_length
+}
+
+// A claim can add up the results of calls but not their arguments, so these two go together.
+spec fn bytes_received() -> Int { ask.calls.sum(call => call.result?.size else 0) }
+
+spec fn replies_have_right_sizes() -> Bool {
+  ask never failed and every ask(range, _) returned bytes { bytes.size == range.size }
 }
 
 // Whether every reply so far came from these contents.
