@@ -124,6 +124,8 @@ pub type Sampler {
 }
   claim @spent.reads <= @plan.budget.reads and @spent.bytes <= @plan.budget.bytes
   claim @drawn.records.size <= @plan.count
+  claim if @source.size == 0 { @drawn.is_all_of(@source) }
+  claim sources.cannot_overlap(@source.delimiter) and @probe.is_waiting(@source, @plan.reach)
 
 pub fn Sampler.new(take source: Source, plan: Plan) -> Sampler fails BadDelimiter {
   claim every contents: [u8] {
@@ -148,6 +150,16 @@ pub fn Sampler.next_range(self) -> Range? {
     @spent.reads < @plan.budget.reads and @spent.bytes + range.size <= @plan.budget.bytes
   }
 
+  // The first range around an offset is small, and each later one doubles what has been read there.
+  claim if result is some(range) {
+    range.size > 0
+      and if @read_at_offset() == 0 {
+        range.size <= largest_first_range(@source, @plan)
+      } else {
+        range.size == min(@read_at_offset(), @source.size - range.offset)
+      }
+  }
+
   if @is_complete() or @spent.reads == @plan.budget.reads { return none }
   range = @probe.next_range(@source)
   if range.size <= @plan.budget.bytes - @spent.bytes { range } else { none }
@@ -159,6 +171,10 @@ pub fn Sampler.supply(edit self, bytes: [u8]) fails WrongSize {
   claim if fails { identical(self, old self) }
   claim if succeeds {
     @spent.reads == old @spent.reads + 1 and @spent.bytes == old @spent.bytes + bytes.size
+  }
+
+  claim if succeeds and @read_at_offset() > 0 {
+    @read_at_offset() == (old self).read_at_offset() + bytes.size
   }
 
   claim every contents: [u8] {
@@ -216,6 +232,13 @@ pub spec fn sample_in(outcome: Outcome) -> Sample {
     :uniform(sample) | :partial(sample) | :biased(sample, _) => sample
   }
 }
+
+pub spec fn largest_first_range(source: Source, plan: Plan) -> Int {
+  2 * max(plan.reach, source.min_length + source.delimiter.size) + source.delimiter.size
+}
+
+// How many bytes have been read around the offset that's being tried. The next range follows them.
+pub spec fn Sampler.read_at_offset(self) -> Int { @probe.window.bytes.size }
 
 // Whether all that a sampler holds is true of a source with these contents.
 pub spec fn Sampler.agrees_with(self, contents: [u8]) -> Bool {

@@ -9,7 +9,7 @@ import ./records { is_record }
 import ./source { Range, Record, Source }
 import ./window { Window }
 
-pub type Probe { offset: Int, reach: Int, pub readonly window: Window }
+pub type Probe { pub readonly offset: Int, reach: Int, pub readonly window: Window }
 
 pub type Verdict = accepted(Record) | rejected | needs_more
 
@@ -57,4 +57,13 @@ pub fn Probe.share(self, source: Source) -> F64 {
   if @offset - start >= @reach { return 0.0 }
   length = @window.record_length(source, start) else return 1.0 / F64(@reach)
   1.0 / F64(min(length + source.delimiter.size, @reach))
+}
+
+// Whether this probe was started with that reach, and has either read nothing, or read its first
+// range and not yet come to the source's end.
+pub spec fn Probe.is_waiting(self, source: Source, reach: Size) -> Bool {
+  0 <= @offset < source.size + source.delimiter.size
+    and @reach == max(reach, source.min_length + source.delimiter.size)
+    and @window.start == max(0, @offset - @reach - source.delimiter.size)
+    and (@window.bytes.is_empty() or @offset + @reach <= @window.end() < source.size)
 }
