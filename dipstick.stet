@@ -76,13 +76,16 @@ pub fn draw<E>(source: Source, plan: Plan, read_range: fn(Range) -> List<u8> fai
     }
   }
 
-  // A sample is called biased if any range held a short record, and only if the source has one.
+  // A sample is called biased if any range held a short record, or if the ranges around one offset
+  // did between them, and only if the source has one. No other sample holds one.
   claim every contents: [u8] {
     if succeeds and contents.size == source.size and replies_match(contents) {
       if result is :biased(_, too_short) {
         is_short_record(contents, source, too_short)
       } else {
         replies_keep_promise(contents, source)
+          and probes_keep_promise(contents, source)
+          and are_long_enough(sample_in(result).records, source)
       }
     }
   }
@@ -96,7 +99,9 @@ pub fn draw<E>(source: Source, plan: Plan, read_range: fn(Range) -> List<u8> fai
     invariant every contents: [u8] {
       if contents.size == source.size and replies_match(contents) {
         sampler.agrees_with(contents)
-          and (sampler.too_short is not none or replies_keep_promise(contents, source))
+          and if sampler.too_short is none {
+            replies_keep_promise(contents, source) and probes_keep_promise(contents, source)
+          }
       }
     }
 
@@ -125,6 +130,10 @@ pub type Sampler {
   claim @spent.reads <= @plan.budget.reads and @spent.bytes <= @plan.budget.bytes
   claim @drawn.records.size <= @plan.count
   claim if @source.size == 0 { @drawn.is_all_of(@source) }
+  // The first short record that's found is never forgotten or replaced.
+  claim every method {
+    if old @too_short is not none { @too_short == old @too_short }
+  }
   claim sources.cannot_overlap(@source.delimiter) and @probe.is_waiting(@source, @plan.reach)
 
 pub fn Sampler.new(take source: Source, plan: Plan) -> Sampler fails BadDelimiter {
@@ -185,6 +194,12 @@ pub fn Sampler.supply(edit self, bytes: [u8]) fails WrongSize {
       @agrees_with(contents)
         and if @too_short is none {
           keeps_promise(contents, @source, range.offset, range.offset + range.size)
+            and keeps_promise(
+              contents,
+              @source,
+              range.offset - (old self).read_at_offset(),
+              range.offset + range.size,
+            )
         }
     }
   }
@@ -203,7 +218,15 @@ pub fn Sampler.supply(edit self, bytes: [u8]) fails WrongSize {
 
   match @probe.verdict(@source) {
     :needs_more => return
-    :accepted(record) => @drawn.add(@source, record)
+    :accepted(record) => {
+      prove every contents: [u8] {
+        if @probe.window.shows(@source, contents) and @too_short is none {
+          record.bytes.size >= @source.min_length
+        }
+      }
+
+      @drawn.add(@source, record)
+    }
     :rejected => {}
   }
 
@@ -213,6 +236,19 @@ pub fn Sampler.supply(edit self, bytes: [u8]) fails WrongSize {
 // Returns what has been drawn. You can call it early, such as when a deadline has passed.
 pub fn Sampler.finish(take self) -> Outcome {
   claim drawn.are_distinct(sample_in(result).records)
+  claim if result is :biased(_, found) { old @too_short == found } else { old @too_short is none }
+  claim every contents: [u8] {
+    if (old self).agrees_with(contents) {
+      every record in sample_in(result).records {
+        is_record(contents, old @source.delimiter, record)
+      }
+        and if result is :biased(_, too_short) {
+          is_short_record(contents, old @source, too_short)
+        } else {
+          are_long_enough(sample_in(result).records, old @source)
+        }
+    }
+  }
 
   is_complete = @is_complete()
   total = @estimator.total(@source, @drawn)
@@ -245,9 +281,14 @@ pub spec fn Sampler.agrees_with(self, contents: [u8]) -> Bool {
   @probe.window.shows(@source, contents)
     and every record in @drawn.records { is_record(contents, @source.delimiter, record) }
     and if @too_short is some(record) { is_short_record(contents, @source, record) }
+    and if @too_short is none { are_long_enough(@drawn.records, @source) }
 }
 
-spec fn is_short_record(contents: [u8], source: Source, record: Record) -> Bool {
+pub spec fn are_long_enough(found: [Record], source: Source) -> Bool {
+  every record in found { record.bytes.size >= source.min_length }
+}
+
+pub spec fn is_short_record(contents: [u8], source: Source, record: Record) -> Bool {
   is_record(contents, source.delimiter, record) and record.bytes.size < source.min_length
 }
 
@@ -267,5 +308,12 @@ spec fn replies_match(contents: [u8]) -> Bool {
 spec fn replies_keep_promise(contents: [u8], source: Source) -> Bool {
   every ask(range, _) returned _ {
     keeps_promise(contents, source, range.offset, range.offset + range.size)
+  }
+}
+
+// The same, for all the ranges around each offset taken together.
+spec fn probes_keep_promise(contents: [u8], source: Source) -> Bool {
+  every Probe.extend(extended, _) returned _ {
+    keeps_promise(contents, source, extended.window.start, extended.window.end())
   }
 }

@@ -173,6 +173,21 @@ test "a record that's one byte too short withdraws uniformity, wherever it is" {
   expect sample.records.size == 1
 }
 
+test "a short record is found even if the delimiter before it is split between two ranges" {
+  length = each(3..60)
+  contents = "{"x".repeat(length)}\r\nno\r\n{"y".repeat(200)}"
+  source = Source { size: contents.size, delimiter: "\r\n".bytes, min_length: 3 }
+  var sampler = Sampler.new(source, Plan { count: 1, budget: ample, seed: each(0..5), reach: 0 })
+  var was_shown = false
+  while sampler.next_range() is some(range) {
+    around_offset = contents[sampler.probe.window.start..range.offset + range.size]
+    if around_offset.contains("\r\nno\r\n") { was_shown = true }
+    sampler.supply(bytes_in(contents, range))
+  }
+
+  expect (sampler.finish() is :biased(_, _)) == was_shown
+}
+
 test "uniformity stays withdrawn, and the draw goes on" {
   contents = "{"walrus\n".repeat(50)}\n{"walrus\n".repeat(50)}"
   var sampler =

@@ -5,7 +5,7 @@
 // serves as the coin: the record is accepted if the offset is among its first min_span. That's
 // exact, and it rejects a huge record without reading to either end of it.
 
-import ./records { is_record }
+import ./records { is_record, lies_in }
 import ./source { Range, Record, Source }
 import ./window { Window }
 
@@ -38,6 +38,14 @@ pub fn Probe.verdict(self, source: Source) -> Verdict {
   claim every contents: [u8] {
     if @window.shows(source, contents) and result is :accepted(record) {
       is_record(contents, source.delimiter, record)
+        and lies_in(
+          contents,
+          source.delimiter,
+          record.offset,
+          record.offset + record.bytes.size,
+          @window.start,
+          @window.end(),
+        )
     }
   }
 
