@@ -6,10 +6,11 @@
 pub module
 
 import random
+import ./src/coverage
 import ./src/drawn { Drawn }
 import ./src/estimate { Estimator }
 import ./src/probe { Probe }
-import ./src/records { is_record, keeps_promise }
+import ./src/records { are_all, is_record, keeps_promise }
 import ./src/source as sources
 
 pub type Source = sources.Source
@@ -90,6 +91,20 @@ pub fn draw<E>(source: Source, plan: Plan, read_range: fn(Range) -> List<u8> fai
     }
   }
 
+  claim every contents: [u8] {
+    if succeeds and contents.size == source.size and replies_match(contents) {
+      has_right_size(contents, source, plan, result)
+        and has_right_total(contents, source, sample_in(result))
+    }
+  }
+
+  // It only gives up when what's left of the budget may be too little for the next range.
+  claim if succeeds and result is :partial(sample) {
+    sample.spent.reads == plan.budget.reads
+      or plan.budget.bytes - sample.spent.bytes
+        < max(sample.spent.bytes, largest_first_range(source, plan))
+  }
+
   var sampler = Sampler.new(source, plan)
   while sampler.next_range() is some(range) {
     decreases sampler.plan.budget.reads - sampler.spent.reads
@@ -128,13 +143,19 @@ pub type Sampler {
   too_short: Record? = none,
 }
   claim @spent.reads <= @plan.budget.reads and @spent.bytes <= @plan.budget.bytes
-  claim @drawn.records.size <= @plan.count
+  claim sources.cannot_overlap(@source.delimiter) and @probe.is_waiting(@source, @plan.reach)
+  claim @probe.window.bytes.size <= @spent.bytes
+  claim if @spent.reads == 0 {
+    @spent.bytes == 0 and @estimator.probes == 0
+  } else {
+    @estimator.probes > 0
+  }
+  claim @drawn.records.size <= @plan.count and @drawn.is_tallied(@source)
   claim if @source.size == 0 { @drawn.is_all_of(@source) }
   // The first short record that's found is never forgotten or replaced.
   claim every method {
     if old @too_short is not none { @too_short == old @too_short }
   }
-  claim sources.cannot_overlap(@source.delimiter) and @probe.is_waiting(@source, @plan.reach)
 
 pub fn Sampler.new(take source: Source, plan: Plan) -> Sampler fails BadDelimiter {
   claim every contents: [u8] {
@@ -250,6 +271,15 @@ pub fn Sampler.finish(take self) -> Outcome {
     }
   }
 
+  claim every contents: [u8] {
+    if (old self).agrees_with(contents) {
+      has_right_size(contents, old @source, old @plan, result)
+        and has_right_total(contents, old @source, sample_in(result))
+    }
+  } by {
+    coverage.only_all_records_fill_source(contents, old @source, old @drawn.records)
+  }
+
   is_complete = @is_complete()
   total = @estimator.total(@source, @drawn)
   sample = Sample { records: @drawn.into_records(), total, spent: @spent }
@@ -266,6 +296,28 @@ fn Sampler.is_complete(self) -> Bool {
 pub spec fn sample_in(outcome: Outcome) -> Sample {
   match outcome {
     :uniform(sample) | :partial(sample) | :biased(sample, _) => sample
+  }
+}
+
+// A uniform sample has `count` records or all that there are, and a partial one has neither.
+pub spec fn has_right_size(contents: [u8], source: Source, plan: Plan, outcome: Outcome) -> Bool {
+  found = sample_in(outcome).records
+  is_full = found.size == plan.count or are_all(contents, source.delimiter, found)
+  found.size <= plan.count and match outcome {
+    :uniform(_) => is_full
+    :partial(_) => not is_full
+    :biased(_, _) => true
+  }
+}
+
+// The total is called exact if every record was drawn, and only then.
+pub spec fn has_right_total(contents: [u8], source: Source, sample: Sample) -> Bool {
+  if are_all(contents, source.delimiter, sample.records) {
+    sample.total is :exactly(count) and count == sample.records.size
+  } else if sample.spent.reads == 0 {
+    sample.total is :unknown
+  } else {
+    sample.total is :about(count) and sample.records.size < count <= source.size
   }
 }
 

@@ -28,3 +28,13 @@ pub fn Drawn.add(edit self, source: Source, take record: Record) {
 pub fn Drawn.is_all_of(self, source: Source) -> Bool { @covered_bytes == source.size }
 
 pub fn Drawn.into_records(take self) -> List<Record> { take @records }
+
+// Whether `covered_bytes` is up to date.
+pub spec fn Drawn.is_tallied(self, source: Source) -> Bool {
+  @covered_bytes == @records.sum(record => span(source, record))
+}
+
+// How much of the source a record takes up, with its delimiter if it has one.
+pub spec fn span(source: Source, record: Record) -> Int {
+  min(record.offset + record.bytes.size + source.delimiter.size, source.size) - record.offset
+}

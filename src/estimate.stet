@@ -20,7 +20,7 @@ pub Total is Shown {
 
 // The shares of all the source's offsets add up to its number of records, so the mean share of some
 // random ones, times the number of offsets, estimates it.
-pub type Estimator { probes: Int, shares: F64 }
+pub type Estimator { pub readonly probes: Int, shares: F64 }
 
 pub fn Estimator.new() -> Estimator { Estimator { probes: 0, shares: 0.0 } }
 

@@ -21,6 +21,26 @@ pub spec fn is_record(contents: [u8], delimiter: [u8], record: Record) -> Bool {
     and appears_at(contents, record.bytes, record.offset)
 }
 
+// Whether none of the source's records is missing from `found`.
+pub spec fn are_all(contents: [u8], delimiter: [u8], found: [Record]) -> Bool {
+  every start in 0..contents.size {
+    if starts_record(contents, delimiter, start) { has_offset(found, start) }
+  }
+}
+
+pub spec fn has_offset(found: [Record], offset: Int) -> Bool {
+  any record in found { record.offset == offset }
+}
+
+// Where the record that begins at `start` ends.
+pub spec fn record_end(contents: [u8], delimiter: [u8], start: Int) -> Int {
+  decreases contents.size - start
+  claim if start <= contents.size { runs_to(contents, delimiter, start, result) }
+
+  if start >= contents.size or appears_at(contents, delimiter, start) { return start }
+  record_end(contents, delimiter, start + 1)
+}
+
 // Whether every record that lies in `from..to`, with the delimiters around it, is long enough.
 pub spec fn keeps_promise(contents: [u8], source: Source, from: Int, to: Int) -> Bool {
   every start in from..to {
@@ -43,6 +63,16 @@ pub spec fn lies_in(
     and runs_to(contents, delimiter, start, end)
     and from <= max(0, start - delimiter.size)
     and min(contents.size, end + delimiter.size) <= to
+}
+
+// No record starts inside another, or inside its delimiter.
+pub proof fn no_start_within(contents: [u8], delimiter: [u8], start: Int, end: Int) {
+  require cannot_overlap(delimiter)
+  require starts_record(contents, delimiter, start), runs_to(contents, delimiter, start, end)
+
+  claim every at in start + 1..end + delimiter.size { not starts_record(contents, delimiter, at) }
+
+  stands_apart(contents, delimiter, start - delimiter.size)
 }
 
 // No other delimiter shares a byte with the one at `at`.
