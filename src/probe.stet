@@ -5,7 +5,8 @@
 // serves as the coin: the record is accepted if the offset is among its first min_span. That's
 // exact, and it rejects a huge record without reading to either end of it.
 
-import ./records { is_record, lies_in }
+import ./choice { chosen_by }
+import ./records { is_record, keeps_promise, lies_in, record_end }
 import ./source { Range, Record, Source }
 import ./window { Window }
 
@@ -74,4 +75,25 @@ pub spec fn Probe.is_waiting(self, source: Source, reach: Size) -> Bool {
     and @reach == max(reach, source.min_length + source.delimiter.size)
     and @window.start == max(0, @offset - @reach - source.delimiter.size)
     and (@window.bytes.is_empty() or @offset + @reach <= @window.end() < source.size)
+}
+
+// Once its first range is in, a probe accepts just the record that its offset ought to choose.
+pub proof fn verdict_is_as_chosen(probe: Probe, source: Source, contents: [u8]) {
+  require probe.window.shows(source, contents), keeps_promise(contents, source, 0, source.size)
+  require 0 <= probe.offset < source.size + source.delimiter.size
+  require probe.window.start <= max(0, probe.offset - source.min_length - 2 * source.delimiter.size)
+  require min(probe.offset, source.size) <= probe.window.end()
+
+  claim match probe.verdict(source) {
+    :accepted(record) =>
+      chosen_by(contents, source, probe.offset) is some(start) and start == record.offset
+    :rejected => chosen_by(contents, source, probe.offset) is none
+    :needs_more => true
+  }
+
+  if chosen_by(contents, source, probe.offset) is some(start) {
+    end = record_end(contents, source.delimiter, start)
+    prove lies_in(contents, source.delimiter, start, end, 0, source.size)
+    window.finds_own_start(probe.window, source, contents, start, end, probe.offset)
+  }
 }

@@ -1,0 +1,43 @@
+// Which record a random offset ought to choose, in terms of the source's whole contents. It only
+// looks at where records start, so their lengths can't matter. Only claims use this.
+
+import ./records { keeps_promise, lies_in, record_end, starts_record }
+import ./source { Source, cannot_overlap }
+
+// The start of the record that `offset` chooses, if it chooses one.
+pub spec fn chosen_by(contents: [u8], source: Source, offset: Int) -> Int? {
+  start = last_start(contents, source.delimiter, offset) else return none
+  if offset < start + source.min_length + source.delimiter.size { start } else { none }
+}
+
+// The last start of a record that isn't beyond `offset`.
+spec fn last_start(contents: [u8], delimiter: [u8], offset: Int) -> Int? {
+  decreases offset + 1
+  claim if result is some(start) {
+    start <= offset and starts_record(contents, delimiter, start)
+  }
+
+  claim every at in (result else -1) + 1..offset + 1 { not starts_record(contents, delimiter, at) }
+
+  if offset < 0 { return none }
+  if starts_record(contents, delimiter, offset) { return offset }
+  last_start(contents, delimiter, offset - 1)
+}
+
+// If the promise is true, every record is chosen by equally many offsets, and each of those is
+// below the limit that random offsets are drawn under.
+pub proof fn chances_are_equal(contents: [u8], source: Source, start: Int, offset: Int) {
+  require contents.size == source.size, cannot_overlap(source.delimiter)
+  require keeps_promise(contents, source, 0, source.size)
+  require starts_record(contents, source.delimiter, start)
+
+  spec chances = source.min_length + source.delimiter.size
+
+  claim (chosen_by(contents, source, offset) is some(chosen) and chosen == start)
+    == (start <= offset < start + chances)
+  claim start + chances <= source.size + source.delimiter.size
+
+  end = record_end(contents, source.delimiter, start)
+  prove lies_in(contents, source.delimiter, start, end, 0, source.size)
+  records.no_start_within(contents, source.delimiter, start, end)
+}
