@@ -6,10 +6,11 @@
 pub module
 
 import random
+import ./src/choice { fair_sample, nth_roll }
 import ./src/coverage
-import ./src/drawn { Drawn }
+import ./src/drawn { Drawn, offsets_of }
 import ./src/estimate { Estimator }
-import ./src/probe { Probe }
+import ./src/probe as probes { Probe, is_as_chosen }
 import ./src/records { are_all, is_record, keeps_promise }
 import ./src/source as sources
 
@@ -98,6 +99,12 @@ pub fn draw<E>(source: Source, plan: Plan, read_range: fn(Range) -> List<u8> fai
     }
   }
 
+  claim every contents: [u8] {
+    if succeeds and contents.size == source.size and replies_match(contents) {
+      is_fair(contents, source, plan.seed, sample_in(result).records)
+    }
+  }
+
   // It only gives up when what's left of the budget may be too little for the next range.
   claim if succeeds and result is :partial(sample) {
     sample.spent.reads == plan.budget.reads
@@ -141,6 +148,7 @@ pub type Sampler {
   estimator: Estimator = Estimator.new(),
   pub readonly spent: Budget = Budget { reads: 0, bytes: 0 },
   too_short: Record? = none,
+  tries: ProofOnly<Int> = proof_only(0),  // How many offsets have been accepted or rejected.
 }
   claim @spent.reads <= @plan.budget.reads and @spent.bytes <= @plan.budget.bytes
   claim sources.cannot_overlap(@source.delimiter) and @probe.is_waiting(@source, @plan.reach)
@@ -152,6 +160,10 @@ pub type Sampler {
   }
   claim @drawn.records.size <= @plan.count and @drawn.is_tallied(@source)
   claim if @source.size == 0 { @drawn.is_all_of(@source) }
+  // Each of the seed's offsets is tried in turn.
+  claim 0 <= @tries <= @spent.reads
+  claim @probe.offset == nth_roll(@source, @plan.seed, @tries).offset
+  claim identical(@rng, nth_roll(@source, @plan.seed, @tries).rng)
   // The first short record that's found is never forgotten or replaced.
   claim every method {
     if old @too_short is not none { @too_short == old @too_short }
@@ -237,7 +249,17 @@ pub fn Sampler.supply(edit self, bytes: [u8]) fails WrongSize {
   // An offset seldom hits a short record, so its neighbors are checked too.
   if @too_short is none { @too_short = @probe.window.first_short_record(@source) }
 
-  match @probe.verdict(@source) {
+  verdict = @probe.verdict(@source)
+  prove every contents: [u8] {
+    if @probe.window.shows(@source, contents)
+        and keeps_promise(contents, @source, 0, @source.size) {
+      is_as_chosen(contents, @source, @probe.offset, verdict)
+    }
+  } by {
+    probes.verdict_is_as_chosen(@probe, @source, contents)
+  }
+
+  match verdict {
     :needs_more => return
     :accepted(record) => {
       prove every contents: [u8] {
@@ -252,6 +274,7 @@ pub fn Sampler.supply(edit self, bytes: [u8]) fails WrongSize {
   }
 
   @probe = random_probe(@source, @plan.reach, edit @rng)
+  @tries = proof_only(@tries + 1)
 }
 
 // Returns what has been drawn. You can call it early, such as when a deadline has passed.
@@ -280,6 +303,12 @@ pub fn Sampler.finish(take self) -> Outcome {
     coverage.only_all_records_fill_source(contents, old @source, old @drawn.records)
   }
 
+  claim every contents: [u8] {
+    if (old self).agrees_with(contents) {
+      is_fair(contents, old @source, old @plan.seed, sample_in(result).records)
+    }
+  }
+
   is_complete = @is_complete()
   total = @estimator.total(@source, @drawn)
   sample = Sample { records: @drawn.into_records(), total, spent: @spent }
@@ -296,6 +325,15 @@ fn Sampler.is_complete(self) -> Bool {
 pub spec fn sample_in(outcome: Outcome) -> Sample {
   match outcome {
     :uniform(sample) | :partial(sample) | :biased(sample, _) => sample
+  }
+}
+
+// If the promise is true, the records are just those that the seed's first offsets choose.
+pub spec fn is_fair(contents: [u8], source: Source, seed: Int, found: [Record]) -> Bool {
+  if keeps_promise(contents, source, 0, source.size) {
+    any tries: Int {
+      offsets_of(found) == fair_sample(contents, source, seed, tries)
+    }
   }
 }
 
@@ -334,6 +372,9 @@ pub spec fn Sampler.agrees_with(self, contents: [u8]) -> Bool {
     and every record in @drawn.records { is_record(contents, @source.delimiter, record) }
     and if @too_short is some(record) { is_short_record(contents, @source, record) }
     and if @too_short is none { are_long_enough(@drawn.records, @source) }
+    and if keeps_promise(contents, @source, 0, @source.size) {
+      offsets_of(@drawn.records) == fair_sample(contents, @source, @plan.seed, @tries)
+    }
 }
 
 pub spec fn are_long_enough(found: [Record], source: Source) -> Bool {

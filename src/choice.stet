@@ -1,8 +1,34 @@
-// Which record a random offset ought to choose, in terms of the source's whole contents. It only
+// Which records a seed ought to draw, in terms of the source's whole contents. It only
 // looks at where records start, so their lengths can't matter. Only claims use this.
 
+import random
 import ./records { keeps_promise, lies_in, record_end, starts_record }
 import ./source { Source, cannot_overlap }
+
+// The starts of the records that a seed's first random offsets choose, in order and without
+// repeats.
+pub spec fn fair_sample(contents: [u8], source: Source, seed: Int, tries: Int) -> [Int] {
+  if tries <= 0 { return [] }
+  earlier = fair_sample(contents, source, seed, tries - 1)
+  start = chosen_by(contents, source, nth_roll(source, seed, tries - 1).offset) else return earlier
+  if earlier.has(start) { earlier } else { earlier + [start] }
+}
+
+// A random offset, and the generator as that leaves it.
+pub data Roll { offset: Int, rng: random.Rng }
+
+pub spec fn nth_roll(source: Source, seed: Int, index: Int) -> Roll {
+  if index <= 0 { return first_roll(source, seed) }
+  roll(source, nth_roll(source, seed, index - 1).rng)
+}
+
+// These two are ordinary functions, since a spec function can't make or edit a generator.
+fn first_roll(source: Source, seed: Int) -> Roll { roll(source, random.new(seed)) }
+
+fn roll(source: Source, take rng: random.Rng) -> Roll {
+  offset = rng.below(max(1, source.size + source.delimiter.size))
+  Roll { offset, rng }
+}
 
 // The start of the record that `offset` chooses, if it chooses one.
 pub spec fn chosen_by(contents: [u8], source: Source, offset: Int) -> Int? {

@@ -8,6 +8,7 @@ pub type Drawn {
   covered_bytes: Int,  // How much of the source these records and their delimiters take up.
 }
   claim every record in @records { @offsets.has(record.offset) }
+  claim every offset in @offsets { offsets_of(@records).has(offset) }
   claim are_distinct(@records)
 
 pub spec fn are_distinct(records: [Record]) -> Bool {
@@ -16,10 +17,17 @@ pub spec fn are_distinct(records: [Record]) -> Bool {
   }
 }
 
+pub spec fn offsets_of(records: [Record]) -> [Int] { records.map(record => Int(record.offset)) }
+
 pub fn Drawn.new() -> Drawn { Drawn { records: [], offsets: Set(), covered_bytes: 0 } }
 
 // Keeps a record unless it has been drawn before. Equal bytes at two offsets are two records.
 pub fn Drawn.add(edit self, source: Source, take record: Record) {
+  spec earlier = offsets_of(old @records)
+
+  claim offsets_of(@records)
+    == if earlier.has(record.offset) { earlier } else { earlier + [record.offset] }
+
   if not @offsets.add(record.offset) { return }
   @covered_bytes += min(record.bytes.size + source.delimiter.size, source.size - record.offset)
   @records.push(record)

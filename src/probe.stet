@@ -77,6 +77,15 @@ pub spec fn Probe.is_waiting(self, source: Source, reach: Size) -> Bool {
     and (@window.bytes.is_empty() or @offset + @reach <= @window.end() < source.size)
 }
 
+pub spec fn is_as_chosen(contents: [u8], source: Source, offset: Int, verdict: Verdict) -> Bool {
+  match verdict {
+    :accepted(record) =>
+      chosen_by(contents, source, offset) is some(start) and start == record.offset
+    :rejected => chosen_by(contents, source, offset) is none
+    :needs_more => true
+  }
+}
+
 // Once its first range is in, a probe accepts just the record that its offset ought to choose.
 pub proof fn verdict_is_as_chosen(probe: Probe, source: Source, contents: [u8]) {
   require probe.window.shows(source, contents), keeps_promise(contents, source, 0, source.size)
@@ -84,11 +93,8 @@ pub proof fn verdict_is_as_chosen(probe: Probe, source: Source, contents: [u8]) 
   require probe.window.start <= max(0, probe.offset - source.min_length - 2 * source.delimiter.size)
   require min(probe.offset, source.size) <= probe.window.end()
 
-  claim match probe.verdict(source) {
-    :accepted(record) =>
-      chosen_by(contents, source, probe.offset) is some(start) and start == record.offset
-    :rejected => chosen_by(contents, source, probe.offset) is none
-    :needs_more => true
+  claim if probe.verdict(source) returns verdict {
+    is_as_chosen(contents, source, probe.offset, verdict)
   }
 
   if chosen_by(contents, source, probe.offset) is some(start) {
