@@ -58,6 +58,8 @@ pub WrongSize is Shown {
 // Draws a sample. `read_range` has to return exactly the bytes of the range that it's given.
 pub fn draw<E>(source: Source, plan: Plan, read_range: fn(Range) -> List<u8> fails E) -> Outcome
     fails E | BadDelimiter | WrongSize {
+  claim succeeds == (sources.cannot_overlap(source.delimiter) and replies_have_right_sizes())
+
   claim ask.calls.size <= plan.budget.reads
   claim before ask(range, _) { range.offset + range.size <= source.size }
 
@@ -170,6 +172,7 @@ pub type Sampler {
   }
 
 pub fn Sampler.new(take source: Source, plan: Plan) -> Sampler fails BadDelimiter {
+  claim succeeds == sources.cannot_overlap((old source).delimiter)
   claim every contents: [u8] {
     if succeeds and contents.size == result.source.size { result.agrees_with(contents) }
   }

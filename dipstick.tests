@@ -1,3 +1,5 @@
+import sim
+import tasks
 import ./src/model { Delimiter, Piece }
 
 type Small = Int where 0 <= it <= 12
@@ -264,6 +266,18 @@ test "a reply of the wrong size is refused, and can be given again" {
   sample = uniform_sample(sampler.finish())
   expect sample.records == [Record { offset: 0, bytes: "abc".bytes }]
   expect sample.spent == Budget { reads: 1, bytes: 3 }
+}
+
+test "supplying bytes when no range is wanted is a panic" {
+  plan = each(
+    Plan { count: 0, budget: ample, seed: 1 },
+    Plan { count: 1, budget: Budget { reads: 1, bytes: 2 }, seed: 1 },
+  )
+  sim.allow_panics(1)
+  expect tasks.isolated(() => {
+    var sampler = Sampler.new(lines(3, 3), plan)
+    sampler.supply("abc")
+  }) fails tasks.StopReport { reason: :panic, .. }
 }
 
 test "replies that contradict each other cause no panic or overspending" (
