@@ -162,8 +162,9 @@ pub type Sampler {
   }
   claim @drawn.records.size <= @plan.count and @drawn.is_tallied(@source)
   claim if @source.size == 0 { @drawn.is_all_of(@source) }
-  // Each of the seed's offsets is tried in turn.
+  // Each of the seed's offsets is tried in turn, and counts once toward the estimate.
   claim 0 <= @tries <= @spent.reads
+  claim @estimator.probes == if @probe.window.bytes.is_empty() { @tries } else { @tries + 1 }
   claim @probe.offset == nth_roll(@source, @plan.seed, @tries).offset
   claim identical(@rng, nth_roll(@source, @plan.seed, @tries).rng)
   // The first short record that's found is never forgotten or replaced.

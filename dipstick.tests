@@ -213,8 +213,8 @@ test "the estimate is close, though most of the bytes are in a few long records"
 }
 
 test "a few records of one length are estimated rightly, whether or not the minimum is true" {
-  contents = List.filled(6, "x".repeat(10)).join("</record>")
-  source = Source { size: contents.size, delimiter: "</record>".bytes, min_length: each(0, 10, 12) }
+  contents = List.filled(6, "fox").join("</record>")
+  source = Source { size: contents.size, delimiter: "</record>".bytes, min_length: each(0, 3, 5) }
   plan = Plan { count: 2, budget: ample, seed: each(0..10) }
   total = match draw(source, plan, range => bytes_in(contents, range)) {
     :uniform(sample) | :partial(sample) | :biased(sample, _) => sample.total
