@@ -101,6 +101,7 @@ pub fn draw<E>(source: Source, plan: Plan, read_range: fn(Range) -> List<u8> fai
     }
   }
 
+  // With `choice.chances_are_equal`, this is what gives every record the same chance.
   claim every contents: [u8] {
     if succeeds and contents.size == source.size and replies_match(contents) {
       is_fair(contents, source, plan.seed, sample_in(result).records)
@@ -266,6 +267,7 @@ pub fn Sampler.supply(edit self, bytes: [u8]) fails WrongSize {
   match verdict {
     :needs_more => return
     :accepted(record) => {
+      // The record is in view, so it would have been found above if it were short.
       prove every contents: [u8] {
         if @probe.window.shows(@source, contents) and @too_short is none {
           record.bytes.size >= @source.min_length

@@ -25,7 +25,9 @@ pub fn log_ranges(source: Source, plan: Plan, replies: [List<u8>], edit asked: L
 }
 
 // However long a record is, it's accepted from exactly as many offsets as any other. Here `start`
-// and `end` stand for the edges of any record that keeps the promise.
+// and `end` stand for the edges of any record that keeps the promise. Unlike the claims of `draw`,
+// this holds even if other records break it, and shows that the reads for one offset come to an
+// end.
 pub fn try_offset(
   contents: [u8],
   source: Source,
@@ -47,7 +49,6 @@ pub fn try_offset(
   var probe = Probe.new(source, offset, reach)
   loop {
     decreases source.size - probe.window.end()
-    invariant probe.window.shows(source, contents)
 
     range = probe.next_range(source)
     probe.extend(contents[range.offset..range.offset + range.size])

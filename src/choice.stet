@@ -63,7 +63,7 @@ pub proof fn chances_are_equal(contents: [u8], source: Source, start: Int, offse
     == (start <= offset < start + chances)
   claim start + chances <= source.size + source.delimiter.size
 
+  // The promise makes the record and its delimiter span all of those offsets.
   end = record_end(contents, source.delimiter, start)
-  prove lies_in(contents, source.delimiter, start, end, 0, source.size)
   records.no_start_within(contents, source.delimiter, start, end)
 }

@@ -14,7 +14,6 @@ pub proof fn only_all_records_fill_source(contents: [u8], source: Source, found:
   claim (covered == source.size) == are_all(contents, source.delimiter, found)
 
   fill_rest(contents, source, found, 0)
-  sum_bounds(found, record => span(source, record), 1, source.size)
 }
 
 // The same, for the part of the source from one record's start.

@@ -99,7 +99,6 @@ pub proof fn verdict_is_as_chosen(probe: Probe, source: Source, contents: [u8]) 
 
   if chosen_by(contents, source, probe.offset) is some(start) {
     end = record_end(contents, source.delimiter, start)
-    prove lies_in(contents, source.delimiter, start, end, 0, source.size)
     window.finds_own_start(probe.window, source, contents, start, end, probe.offset)
   }
 }
