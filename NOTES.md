@@ -3,6 +3,8 @@
 ## Open questions
 - **Is a sample still uniform when the budget runs out?** We say no, and call it partial. The record
   that was being read at that moment is lost, and it's likelier to be a long one.
+- **Is a sample uniform if it only just fits its budget?** We say yes. But other seeds would have run
+  out, likelier those that met a long record, so the samples that fit lean toward short ones.
 - **Should a delimiter that can overlap itself, such as `\n\n`, be allowed?** We refuse it. Where it
   splits a run such as `\n\n\n\n\n` depends on where the run began, which a small range can't show.
 - **Is the read budget in reads or in bytes?** We take both, and keep to both.
