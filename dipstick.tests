@@ -248,6 +248,16 @@ test "the largest source takes one read for each record, if all are of the minim
   expect 450 <= sample.records.count(record => record.offset < 1 << 55) <= 550
 }
 
+test "ten thousand long records aren't estimated as about 1 when the budget runs out" {
+  length = 1_000_000
+  plan = Plan { count: 10, budget: Budget { ..ample, reads: 100 }, seed: 1 }
+  outcome = draw(lines(10_000 * length, 0), plan, range => {
+    List.filled_by(range.size, at => if (range.offset + at + 1) % length == 0 { '\n' } else { 'x' })
+  })
+
+  expect outcome is :partial(sample) and sample.total == :unknown
+}
+
 test "the largest minimum and reach don't overflow" {
   most = 1 << 56
   plan = Plan { count: most, budget: Budget { reads: 9, bytes: most }, seed: 1, reach: most }
