@@ -23,6 +23,12 @@ fn uniform_sample(take outcome: Outcome) -> Sample {
   sample
 }
 
+fn any_sample(take outcome: Outcome) -> Sample {
+  match outcome {
+    :uniform(sample) | :partial(sample) | :biased(sample, _) => sample
+  }
+}
+
 test "asking for too many draws every record once, including the first and the last" {
   contents = "first\nsame\n\nsame\nlast" + each("", "\n")
   sample = uniform_sample(draw_lines(contents, 0, Plan { count: 9, budget: ample, seed: 1 }))
@@ -216,11 +222,33 @@ test "a few records of one length are estimated rightly, whether or not the mini
   contents = List.filled(6, "fox").join("</record>")
   source = Source { size: contents.size, delimiter: "</record>".bytes, min_length: each(0, 3, 5) }
   plan = Plan { count: 2, budget: ample, seed: each(0..10) }
-  total = match draw(source, plan, range => bytes_in(contents, range)) {
-    :uniform(sample) | :partial(sample) | :biased(sample, _) => sample.total
-  }
+  expect any_sample(draw(source, plan, range => bytes_in(contents, range))).total == :about(6)
+}
 
-  expect total == :about(6)
+test "however early a draw stops, it has a total just when an offset was near a record's start" (
+  pieces: List<Piece>,
+  kind: Delimiter,
+  min_length: Small,
+  reach: Small,
+  seed: Int,
+) {
+  delimiter = kind.spelling.bytes
+  contents = model.assemble(pieces + [:word], delimiter)
+  source = Source { size: contents.size, delimiter, min_length }
+  scanned = model.scan(contents, delimiter)
+  full_reach = max(reach, min_length + delimiter.size)
+
+  var sampler = Sampler.new(source, Plan { count: 2, budget: ample, seed, reach })
+  var was_near_start = false
+  while sampler.next_range() is some(range) {
+    offset = sampler.probe.offset
+    was_near_start = was_near_start or scanned.any(record => {
+      0 <= offset - record.offset < min(full_reach, record.bytes.size + delimiter.size)
+    })
+
+    sampler.supply(bytes_in(contents, range))
+    expect (any_sample((copy sampler).finish()).total is not :unknown) == was_near_start
+  }
 }
 
 test "a record that takes several reads is counted once" {
