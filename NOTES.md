@@ -17,6 +17,7 @@
 4. If my minimum length is true, a long record is no likelier to be drawn than a short one.
 5. Once a record shorter than my minimum has been found, the sample is never called uniform.
 6. The estimate counts a long record and a short one alike, and is only called exact when it is.
+   If the reads say nothing about the number of records, I'm given no number.
 
 ## Other rules
 - Two records with the same bytes at different offsets are different records, and both may be drawn.

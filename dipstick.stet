@@ -157,10 +157,12 @@ pub type Sampler {
   claim sources.cannot_overlap(@source.delimiter) and @probe.is_waiting(@source, @plan.reach)
   claim @probe.window.bytes.size <= @spent.bytes
   claim if @spent.reads == 0 {
-    @spent.bytes == 0 and @estimator.probes == 0
+    @spent.bytes == 0 and @estimator.probes == 0 and not @estimator.has_share
   } else {
     @estimator.probes > 0
   }
+  // An offset that isn't rejected has a share.
+  claim @estimator.has_share or (@drawn.records.is_empty() and @probe.window.bytes.is_empty())
   claim @drawn.records.size <= @plan.count and @drawn.is_tallied(@source)
   claim if @source.size == 0 { @drawn.is_all_of(@source) }
   // Each of the seed's offsets is tried in turn, and counts once toward the estimate.
@@ -354,14 +356,15 @@ pub spec fn has_right_size(contents: [u8], source: Source, plan: Plan, outcome: 
   }
 }
 
-// The total is called exact if every record was drawn, and only then.
+// The total is called exact if every record was drawn, and only then. One record is always enough
+// for an estimate.
 pub spec fn has_right_total(contents: [u8], source: Source, sample: Sample) -> Bool {
   if are_all(contents, source.delimiter, sample.records) {
     sample.total is :exactly(count) and count == sample.records.size
-  } else if sample.spent.reads == 0 {
-    sample.total is :unknown
+  } else if sample.total is :about(count) {
+    sample.spent.reads > 0 and sample.records.size < count <= source.size
   } else {
-    sample.total is :about(count) and sample.records.size < count <= source.size
+    sample.total is :unknown and sample.records.is_empty()
   }
 }
 

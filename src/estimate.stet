@@ -6,7 +6,7 @@ import ./source { Source }
 pub type Total =
   | exactly(Size)  // Every record was drawn.
   | about(Size)
-  | unknown  // Nothing was read.
+  | unknown  // No offset that was tried lay near a record's start.
 
 pub Total is Shown {
   fn text(self) -> LogLine {
@@ -20,18 +20,25 @@ pub Total is Shown {
 
 // The shares of all the source's offsets add up to its number of records, so the mean share of some
 // random ones, times the number of offsets, estimates it.
-pub type Estimator { pub readonly probes: Int, shares: F64 }
+pub type Estimator {
+  pub readonly probes: Int,
+  pub readonly has_share: Bool,  // Whether any of them had a share.
+  shares: F64,
+}
 
-pub fn Estimator.new() -> Estimator { Estimator { probes: 0, shares: 0.0 } }
+pub fn Estimator.new() -> Estimator { Estimator { probes: 0, has_share: false, shares: 0.0 } }
 
-pub fn Estimator.add(edit self, share: F64) {
+pub fn Estimator.add(edit self, share: F64?) {
   @probes += 1
-  @shares += share
+  @shares += share else return
+  @has_share = true
 }
 
 pub fn Estimator.total(self, source: Source, drawn: Drawn) -> Total {
   if drawn.is_all_of(source) { return :exactly(drawn.records.size) }
-  if @probes == 0 { return :unknown }
+
+  // With no share to scale, the estimate would be 0 however many records there are.
+  if not @has_share { return :unknown }
   scaled = @shares / F64(@probes) * F64(source.offset_count())
   estimate = scaled.round().to_int() else panic("no share is more than 1")
 

@@ -57,13 +57,13 @@ pub fn Probe.verdict(self, source: Source) -> Verdict {
   :accepted(@window.record(start, length))
 }
 
-// Returns how much of a record this offset stands for, once the first range has been read.
+// Returns how much of a record this offset stands for, if any, once the first range has been read.
 //
 // Each record is shared equally among its offsets, or just its first `reach` offsets if it has
 // more. So its shares add up to 1 however long it is, and the first range is enough to know them.
-pub fn Probe.share(self, source: Source) -> F64 {
-  start = @window.record_start(source, @offset) else return 0.0
-  if @offset - start >= @reach { return 0.0 }
+pub fn Probe.share(self, source: Source) -> F64? {
+  start = try @window.record_start(source, @offset)
+  if @offset - start >= @reach { return none }
   length = @window.record_length(source, start) else return 1.0 / F64(@reach)
   1.0 / F64(min(length + source.delimiter.size, @reach))
 }

@@ -58,7 +58,7 @@ test "over all offsets, the shares add up to the number of records, even if the 
   for offset in 0..source.offset_count() {
     var probe = Probe.new(source, offset, reach)
     probe.read_next(source, contents)
-    shares += probe.share(source)
+    shares += probe.share(source) else 0.0
   }
 
   expect (shares - F64(model.scan(contents, delimiter).size)).abs() < 1e-9
