@@ -104,6 +104,19 @@ test "a record of a megabyte is drawn by the same seeds as from a scan, in a few
   expect most_follow_ups <= 11
 }
 
+test "a huge record is read once, however often it's hit" {
+  contents = "{"x".repeat(100_000)}\n" + "{"y".repeat(1000)}\n".repeat(20)
+  plan = Plan { count: 21, budget: ample, seed: each(0..3) }
+  var times_read = 0
+  _ = draw(lines(contents.size, 1000), plan, range => {
+    holds_its_end = range.offset <= 100_000 < range.offset + range.size
+    if holds_its_end and range.size > 10_000 { times_read += 1 }
+    bytes_in(contents, range)
+  })
+
+  expect times_read == 1
+}
+
 test "a last record of the minimum length is as likely as any other, even without its delimiter" {
   delimiter = each("\r\n", "</row>")
   contents = ["otter", "a", "z"].join(delimiter) + each("", delimiter)
