@@ -226,6 +226,11 @@ pub fn Sampler.supply(edit self, bytes: [u8]) fails WrongSize {
     @read_at_offset() == (old self).read_at_offset() + bytes.size
   }
 
+  // An offset only takes more than one range if that gains the sample a record.
+  claim if succeeds and (old self).read_at_offset() > 0 and @read_at_offset() == 0 {
+    @drawn.records.size == old @drawn.records.size + 1
+  }
+
   claim every contents: [u8] {
     if succeeds
         and (old self).agrees_with(contents)
