@@ -156,6 +156,10 @@ pub type Sampler {
   claim @spent.reads <= @plan.budget.reads and @spent.bytes <= @plan.budget.bytes
   claim sources.cannot_overlap(@source.delimiter) and @probe.is_waiting(@source, @plan.reach)
   claim @probe.window.bytes.size <= @spent.bytes
+  // A probe is only kept for another range if its record is a new one.
+  claim if @probe.has_first_range(@source) {
+    @probe.accepted_start(@source) is some(start) and not @drawn.has(start)
+  }
   claim if @spent.reads == 0 {
     @spent.bytes == 0 and @estimator.probes == 0 and not @estimator.has_share
   } else {
@@ -272,7 +276,8 @@ pub fn Sampler.supply(edit self, bytes: [u8]) fails WrongSize {
   }
 
   match verdict {
-    :needs_more => return
+    // A record that has already been drawn isn't worth reading to its end again.
+    :needs_more(start) => if not @drawn.has(start) { return }
     :accepted(record) => {
       // The record is in view, so it would have been found above if it were short.
       prove every contents: [u8] {

@@ -61,7 +61,7 @@ pub fn try_offset(
     match probe.verdict(source) {
       :accepted(record) => return record
       :rejected => return none
-      :needs_more => {}
+      :needs_more(_) => {}
     }
   }
 }

@@ -33,6 +33,8 @@ pub fn Drawn.add(edit self, source: Source, take record: Record) {
   @records.push(record)
 }
 
+pub fn Drawn.has(self, offset: Size) -> Bool { @offsets.has(offset) }
+
 pub fn Drawn.is_all_of(self, source: Source) -> Bool { @covered_bytes == source.size }
 
 pub fn Drawn.into_records(take self) -> List<Record> { take @records }

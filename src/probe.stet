@@ -12,7 +12,8 @@ import ./window { Window }
 
 pub type Probe { pub readonly offset: Int, reach: Int, pub readonly window: Window }
 
-pub type Verdict = accepted(Record) | rejected | needs_more
+// `needs_more` is for a record that's accepted, but whose end hasn't been read yet.
+pub type Verdict = accepted(Record) | rejected | needs_more(start: Size)
 
 // Starts a probe that looks `reach` bytes to each side of `offset`, or further if that's what it
 // takes to see the start of any record that it might accept.
@@ -35,6 +36,7 @@ pub fn Probe.next_range(self, source: Source) -> Range {
 // Takes in the bytes of `next_range`.
 pub fn Probe.extend(edit self, bytes: [u8]) { @window.bytes.extend(bytes) }
 
+// Judges the offset, once the first range has been read.
 pub fn Probe.verdict(self, source: Source) -> Verdict {
   claim every contents: [u8] {
     if @window.shows(source, contents) and result is :accepted(record) {
@@ -50,11 +52,15 @@ pub fn Probe.verdict(self, source: Source) -> Verdict {
     }
   }
 
-  if @window.end() < min(@offset, source.size) { return :needs_more }
-  start = @window.record_start(source, @offset) else return :rejected
-  if @offset - start >= source.min_span() { return :rejected }
-  length = @window.record_length(source, start) else return :needs_more
+  start = @accepted_start(source) else return :rejected
+  length = @window.record_length(source, start) else return :needs_more(start)
   :accepted(@window.record(start, length))
+}
+
+// Returns the start of the record that this offset accepts, once the first range has been read.
+pub fn Probe.accepted_start(self, source: Source) -> Size? {
+  start = try @window.record_start(source, @offset)
+  if @offset - start < source.min_span() { start } else { none }
 }
 
 // Returns how much of a record this offset stands for, if any, once the first range has been read.
@@ -77,12 +83,16 @@ pub spec fn Probe.is_waiting(self, source: Source, reach: Size) -> Bool {
     and (@window.bytes.is_empty() or @offset + @reach <= @window.end() < source.size)
 }
 
+pub spec fn Probe.has_first_range(self, source: Source) -> Bool {
+  not @window.bytes.is_empty() and @window.start <= min(@offset, source.size) <= @window.end()
+}
+
 pub spec fn is_as_chosen(contents: [u8], source: Source, offset: Int, verdict: Verdict) -> Bool {
   match verdict {
     :accepted(record) =>
       chosen_by(contents, source, offset) is some(start) and start == record.offset
+    :needs_more(start) => chosen_by(contents, source, offset) is some(chosen) and chosen == start
     :rejected => chosen_by(contents, source, offset) is none
-    :needs_more => true
   }
 }
 

@@ -12,7 +12,7 @@ fn finished_probe(contents: [u8], source: Source, offset: Int, reach: Size) -> P
   var probe = Probe.new(source, offset, reach)
   loop {
     probe.read_next(source, contents)
-    if probe.verdict(source) is not :needs_more { return probe }
+    if probe.verdict(source) is not :needs_more(_) { return probe }
   }
 }
 
