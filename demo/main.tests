@@ -23,3 +23,12 @@ test "it says why a sample isn't uniform" with scenarios {
     expect result.exit_code == 1 and result.stderr.ends_with("not uniform: {reason}\n")
   })
 }
+
+test "a file that gives its size as 0, as those in /proc do, isn't called empty" with scenarios {
+  scenarios.run(main, autostart: false, () => {
+    write_file("birds", "heron\ngull\ntern")
+    Disk.size.answer_next(:ok(0))
+    result = run_command("birds")
+    expect result.exit_code == 1 and result.stdout == ""
+  })
+}
