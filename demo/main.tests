@@ -32,3 +32,18 @@ test "a file that gives its size as 0, as those in /proc do, isn't called empty"
     expect result.exit_code == 1 and result.stdout == ""
   })
 }
+
+test "it succeeds just when a file's size is true" (size: u8, line_count: u8) with scenarios {
+  contents = "gull\n".repeat(Int(line_count) % 8)
+  reported = each(contents.size, Int(size) % 40)
+  scenarios.run(main, autostart: false, () => {
+    write_file("birds", contents)
+    Disk.size.answer_next(:ok(reported))
+    result = run_command("birds")
+    if reported == contents.size {
+      expect result.exit_code == 0 and result.stdout.count("gull") == contents.count("gull")
+    } else {
+      expect result.exit_code == 1 and result.stdout == ""
+    }
+  })
+}
