@@ -16,9 +16,29 @@ data Options {
 
 Options is cli.Cli { file as "FILE", count as "-n --count" }
 
+data UntrueSize { size: Size }
+
+UntrueSize is Shown {
+  fn text(self) -> LogLine {
+    "the file gives its size as {@size}, but has more bytes than that"
+  }
+}
+
+// A file in /proc gives its size as 0, and would pass for an empty one.
+fn checked_size(file: io.File) -> Size {
+  size = file.size()
+  if file.read_exact(size, 1) is not none { fail UntrueSize { size } }
+  size
+}
+
 fn draw_lines(options: Options) -> Outcome {
   file = io.open(options.file.path())
-  source = Source { size: file.size(), delimiter: "\n".bytes, min_length: options.min_length }
+  source = Source {
+    size: checked_size(file),
+    delimiter: "\n".bytes,
+    min_length: options.min_length,
+  }
+
   plan = Plan {
     count: options.count,
     budget: Budget { reads: options.max_reads, bytes: options.max_bytes },
