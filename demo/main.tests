@@ -47,3 +47,10 @@ test "it succeeds just when a file's size is true" (size: u8, line_count: u8) wi
     }
   })
 }
+
+test "it names the seed that it picked, so that it can be kept" with scenarios {
+  scenarios.run(main, autostart: false, () => {
+    write_file("birds", "heron\ngull\ntern")
+    expect run_command("birds --max-reads 2").stderr.contains("seed: ")
+  })
+}
