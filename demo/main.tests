@@ -54,3 +54,13 @@ test "it names the seed that it picked, so that it can be kept" with scenarios {
     expect run_command("birds --max-reads 2").stderr.contains("seed: ")
   })
 }
+
+test "the seed that it names carries on any run, given more budget" (reads: u8) with scenarios {
+  scenarios.run(main, autostart: false, () => {
+    write_file("birds", "heron\ngull\ntern\n".repeat(20))
+    first = run_command("birds --max-reads {reads}")
+    seed = first.stderr.lines()[0].cut_text("seed: ").1 else panic("no seed was named")
+    again = run_command("birds --seed {seed}")
+    expect again.exit_code == 0 and again.stdout.starts_with(first.stdout)
+  })
+}
