@@ -31,7 +31,7 @@ fn checked_size(file: io.File) -> Size {
   size
 }
 
-fn draw_lines(options: Options) -> Outcome {
+fn draw_lines(options: Options, seed: Int) -> Outcome {
   file = io.open(options.file.path())
   source = Source {
     size: checked_size(file),
@@ -42,7 +42,7 @@ fn draw_lines(options: Options) -> Outcome {
   plan = Plan {
     count: options.count,
     budget: Budget { reads: options.max_reads, bytes: options.max_bytes },
-    seed: options.seed else Random.below(Int.max_value()),
+    seed,
   }
 
   file.fail_if_changed(() => dipstick.draw(source, plan, range => {
@@ -50,28 +50,30 @@ fn draw_lines(options: Options) -> Outcome {
   }))
 }
 
-fn print_sample(sample: Sample) {
+fn print_sample(sample: Sample, seed: Int) {
   io.with_stdout(add => {
     for record in sample.records { add(concat(["{record.offset}\t", record.bytes, "\n"])) }
   })
 
   Budget { reads, bytes } = sample.spent
-  Log.line("lines: {sample.records.size} of {sample.total}, reads: {reads}, bytes: {bytes}")
+  count = sample.records.size
+  Log.line("lines: {count} of {sample.total}, reads: {reads}, bytes: {bytes}, seed: {seed}")
 }
 
 fn main() -> u8 {
   options = cli.read<Options>("random-lines") catch e { return cli.report(e) }
-  match draw_lines(options) {
+  seed = options.seed else Random.below(Int.max_value())
+  match draw_lines(options, seed) {
     :uniform(sample) => {
-      print_sample(sample)
+      print_sample(sample, seed)
       0
     }
     :partial(sample) => {
-      print_sample(sample)
+      print_sample(sample, seed)
       io.report(1, "not uniform: the budget ran out")
     }
     :biased(sample, too_short) => {
-      print_sample(sample)
+      print_sample(sample, seed)
       io.report(1, "not uniform: the line at {too_short.offset} has length {too_short.bytes.size}")
     }
   }
