@@ -6,7 +6,7 @@
 pub module
 
 import random
-import ./src/choice { fair_sample, nth_roll }
+import ./src/choice { fair_sample, is_near_start, nth_roll }
 import ./src/coverage
 import ./src/drawn { Drawn, offsets_of }
 import ./src/estimate { Estimator }
@@ -101,6 +101,12 @@ pub fn draw<E>(source: Source, plan: Plan, read_range: fn(Range) -> List<u8> fai
     }
   }
 
+  claim every contents: [u8] {
+    if succeeds and contents.size == source.size and replies_match(contents) {
+      (sample_in(result).total is :unknown) == says_nothing(contents, source, plan, ask.calls.size)
+    }
+  }
+
   // With `choice.chances_are_equal`, this is what gives every record the same chance.
   claim every contents: [u8] {
     if succeeds and contents.size == source.size and replies_match(contents) {
@@ -167,6 +173,8 @@ pub type Sampler {
   }
   // An offset that isn't rejected has a share.
   claim @estimator.has_share or (@drawn.records.is_empty() and @probe.window.bytes.is_empty())
+  claim @estimator.probes <= @spent.reads
+  claim @estimator.has_share or @estimator.probes == @spent.reads
   claim @drawn.records.size <= @plan.count and @drawn.is_tallied(@source)
   claim if @source.size == 0 { @drawn.is_all_of(@source) }
   // Each of the seed's offsets is tried in turn, and counts once toward the estimate.
@@ -260,7 +268,18 @@ pub fn Sampler.supply(edit self, bytes: [u8]) fails WrongSize {
   @spent.bytes += bytes.size
   is_first_read = @probe.window.bytes.is_empty()
   @probe.extend(bytes)
-  if is_first_read { @estimator.add(@probe.share(@source)) }
+  if is_first_read {
+    share = @probe.share(@source)
+    prove every contents: [u8] {
+      if @probe.window.shows(@source, contents) {
+        (share is not none) == is_near_start(contents, @source, @plan.reach, @probe.offset)
+      }
+    } by {
+      probes.has_share_near_start(@probe, @source, @plan.reach, contents)
+    }
+
+    @estimator.add(share)
+  }
 
   // An offset seldom hits a short record, so its neighbors are checked too.
   if @too_short is none { @too_short = @probe.window.first_short_record(@source) }
@@ -327,6 +346,13 @@ pub fn Sampler.finish(take self) -> Outcome {
     }
   }
 
+  claim every contents: [u8] {
+    if (old self).agrees_with(contents) {
+      (sample_in(result).total is :unknown)
+        == says_nothing(contents, old @source, old @plan, old @spent.reads)
+    }
+  }
+
   is_complete = @is_complete()
   total = @estimator.total(@source, @drawn)
   sample = Sample { records: @drawn.into_records(), total, spent: @spent }
@@ -378,6 +404,12 @@ pub spec fn has_right_total(contents: [u8], source: Source, sample: Sample) -> B
   }
 }
 
+// Whether the seed's first offsets say nothing about the number of records: none is near a record's
+// start, and the source isn't empty. Until one is, each offset takes just one read.
+pub spec fn says_nothing(contents: [u8], source: Source, plan: Plan, tries: Int) -> Bool {
+  source.size > 0 and not choice.any_near_start(contents, source, plan.seed, plan.reach, tries)
+}
+
 pub spec fn largest_first_range(source: Source, plan: Plan) -> Int {
   2 * max(plan.reach, source.min_length + source.delimiter.size) + source.delimiter.size
 }
@@ -391,6 +423,8 @@ pub spec fn Sampler.agrees_with(self, contents: [u8]) -> Bool {
     and every record in @drawn.records { is_record(contents, @source.delimiter, record) }
     and if @too_short is some(record) { is_short_record(contents, @source, record) }
     and if @too_short is none { are_long_enough(@drawn.records, @source) }
+    and @estimator.has_share
+      == choice.any_near_start(contents, @source, @plan.seed, @plan.reach, @estimator.probes)
     and if keeps_promise(contents, @source, 0, @source.size) {
       offsets_of(@drawn.records) == fair_sample(contents, @source, @plan.seed, @tries)
     }

@@ -36,8 +36,28 @@ pub spec fn chosen_by(contents: [u8], source: Source, offset: Int) -> Int? {
   if offset < start + source.min_length + source.delimiter.size { start } else { none }
 }
 
+// Whether any of a seed's first random offsets is near a record's start.
+pub spec fn any_near_start(
+  contents: [u8],
+  source: Source,
+  seed: Int,
+  reach: Int,
+  tries: Int,
+) -> Bool {
+  any index in 0..tries {
+    is_near_start(contents, source, reach, nth_roll(source, seed, index).offset)
+  }
+}
+
+// Whether `offset` is in a record or its delimiter, and within the reach after that record's start.
+pub spec fn is_near_start(contents: [u8], source: Source, reach: Int, offset: Int) -> Bool {
+  start = last_start(contents, source.delimiter, offset) else return false
+  offset < start + max(reach, source.min_length + source.delimiter.size)
+    and offset < record_end(contents, source.delimiter, start) + source.delimiter.size
+}
+
 // The last start of a record that isn't beyond `offset`.
-spec fn last_start(contents: [u8], delimiter: [u8], offset: Int) -> Int? {
+pub spec fn last_start(contents: [u8], delimiter: [u8], offset: Int) -> Int? {
   decreases offset + 1
   claim if result is some(start) {
     start <= offset and starts_record(contents, delimiter, start)

@@ -5,7 +5,7 @@
 // serves as the coin: the record is accepted if the offset is among its first min_span. That's
 // exact, and it rejects a huge record without reading to either end of it.
 
-import ./choice { chosen_by }
+import ./choice { chosen_by, is_near_start, last_start }
 import ./records { is_record, keeps_promise, lies_in, record_end }
 import ./source { Range, Record, Source }
 import ./window { Window }
@@ -110,5 +110,31 @@ pub proof fn verdict_is_as_chosen(probe: Probe, source: Source, contents: [u8]) 
   if chosen_by(contents, source, probe.offset) is some(start) {
     end = record_end(contents, source.delimiter, start)
     window.finds_own_start(probe.window, source, contents, start, end, probe.offset)
+  }
+}
+
+// Once its first range is in, a probe has a share just if its offset is near a record's start.
+pub proof fn has_share_near_start(probe: Probe, source: Source, reach: Size, contents: [u8]) {
+  require probe.window.shows(source, contents)
+  require 0 <= probe.offset < source.size + source.delimiter.size
+  require probe.reach == max(reach, source.min_length + source.delimiter.size)
+  require probe.window.start <= max(0, probe.offset - probe.reach - source.delimiter.size)
+  require min(probe.offset, source.size) <= probe.window.end()
+
+  claim if probe.share(source) returns share {
+    (share is not none) == is_near_start(contents, source, reach, probe.offset)
+  }
+
+  if last_start(contents, source.delimiter, probe.offset) is some(start) {
+    end = record_end(contents, source.delimiter, start)
+    if is_near_start(contents, source, reach, probe.offset) {
+      window.finds_own_start(probe.window, source, contents, start, end, probe.offset)
+    }
+  }
+
+  if probe.window.record_start(source, probe.offset) is some(start) {
+    end = record_end(contents, source.delimiter, start)
+    window.finds_no_earlier_start(probe.window, source, contents, start, end, probe.offset)
+    records.no_start_within(contents, source.delimiter, start, end)
   }
 }

@@ -158,6 +158,29 @@ pub proof fn finds_own_start(
     or appears_at(before, source.delimiter, start - source.delimiter.size - window.start)
 }
 
+// An offset never leads to a record that it lies outside.
+pub proof fn finds_no_earlier_start(
+  window: Window,
+  source: Source,
+  contents: [u8],
+  start: Int,
+  end: Int,
+  offset: Int,
+) {
+  require window.shows(source, contents), offset < source.size + source.delimiter.size
+  require window.start <= min(offset, source.size) <= window.end()
+  require window.record_start(source, offset) is some(found) and found == start
+  require runs_to(contents, source.delimiter, start, end)
+
+  claim start <= offset < end + source.delimiter.size
+
+  same_delimiters(window, source, contents)
+  records.stands_apart(contents, source.delimiter, start - source.delimiter.size)
+  before = window.bytes[..min(offset, source.size) - window.start]
+  prove offset < end + source.delimiter.size
+    or appears_at(before, source.delimiter, end - window.start)
+}
+
 proof fn same_delimiters(window: Window, source: Source, contents: [u8]) {
   require window.shows(source, contents)
 
