@@ -29,7 +29,7 @@ pub fn Drawn.add(edit self, source: Source, take record: Record) {
     == if earlier.has(record.offset) { earlier } else { earlier + [record.offset] }
 
   if not @offsets.add(record.offset) { return }
-  @covered_bytes += min(record.bytes.size + source.delimiter.size, source.size - record.offset)
+  @covered_bytes += source.bytes_covered_by(record)
   @records.push(record)
 }
 

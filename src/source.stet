@@ -20,6 +20,11 @@ pub fn Source.min_span(self) -> Int { @min_length + @delimiter.size }
 // record that lacks its delimiter has as many offsets as any other of its length.
 pub fn Source.offset_count(self) -> Int { @size + @delimiter.size }
 
+// How much of the source a record takes up, with its delimiter if it has one.
+pub fn Source.bytes_covered_by(self, record: Record) -> Int {
+  min(record.bytes.size + @delimiter.size, @size - record.offset)
+}
+
 pub type BadDelimiter = empty | overlaps_itself
 
 pub BadDelimiter is Shown {
