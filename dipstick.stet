@@ -1,11 +1,15 @@
 // Draws uniform random records from a delimited source that's too large to read.
 //
 // The package does no reading of its own. `draw` calls your function for each byte range that it
-// needs, and a `Sampler` does the same job with the loop left to you.
+// needs, and a `Sampler` does the same job with the loop left to you. A `WideSampler`, in
+// src/wide.stet, lets you have many ranges out at once.
 
 pub module
 
+part src/wide
+
 import random
+import sorted { SortedMap }
 import ./src/choice { fair_sample, is_near_start, nth_roll }
 import ./src/coverage
 import ./src/drawn { Drawn, offsets_of }
@@ -13,6 +17,7 @@ import ./src/estimate { Estimator }
 import ./src/probe as probes { Probe, is_as_chosen }
 import ./src/records { are_all, is_record, keeps_promise }
 import ./src/source as sources
+import ./src/turns { Glimpse, Turns }
 
 pub type Source = sources.Source
 pub type Range = sources.Range
@@ -356,7 +361,11 @@ pub fn Sampler.finish(take self) -> Outcome {
   is_complete = @is_complete()
   total = @estimator.total(@source, @drawn)
   sample = Sample { records: @drawn.into_records(), total, spent: @spent }
-  if @too_short is some(record) { return :biased(sample, record) }
+  outcome_of(sample, @too_short, is_complete)
+}
+
+fn outcome_of(take sample: Sample, too_short: Record?, is_complete: Bool) -> Outcome {
+  if too_short is some(record) { return :biased(sample, record) }
   if is_complete { :uniform(sample) } else { :partial(sample) }
 }
 

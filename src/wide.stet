@@ -1,0 +1,134 @@
+// Draws with many ranges out at once. A range is out from when it's handed out until it's answered.
+
+part of dipstick
+
+// A range that has been handed out. Its id tells it from others that cover the same bytes.
+pub data Request { id: Int, range: Range }
+
+pub type Step =
+  | read(Request)
+  | wait  // There's nothing to read until a reply comes.
+  | done  // Nothing more is needed or affordable, and no reply could add a record.
+
+pub data ZeroWidth {}
+
+pub ZeroWidth is Shown {
+  fn text(self) -> LogLine { "the width is 0, so no range could be read" }
+}
+
+// The request has already been answered, or was never handed out.
+pub data NotOut { request: Request }
+
+pub NotOut is Shown {
+  fn text(self) -> LogLine { "request {@request.id} isn't waiting for a reply" }
+}
+
+// A range that's out, and the offset that it's for.
+data Pending { range: Range, turn: Int, probe: Probe }
+
+// A probe that has found its record's start, and has to read on to find the end.
+data HalfRead { start: Size, probe: Probe }
+
+// A draw in progress, with up to `width` ranges out. Take them from `next_step`, `supply` their
+// bytes in any order, and then `finish`.
+pub type WideSampler {
+  pub readonly source: Source,
+  pub readonly plan: Plan,
+  pub readonly width: Size,
+  rng: random.Rng,
+  next_probe: Probe,
+  next_turn: Int = 0,
+  out: Map<Int, Pending> = Map(),                         // By the request's id.
+  half_read: SortedMap<Int, HalfRead> = SortedMap.new(),  // By turn. These have no range out.
+  turns: Turns,
+  pub readonly spent: Budget = Budget { reads: 0, bytes: 0 },
+  has_run_out: Bool = false,  // Whether a range hasn't fitted the budget.
+  too_short: Record? = none,
+}
+
+pub fn WideSampler.new(take source: Source, plan: Plan, width: Size) -> WideSampler
+    fails BadDelimiter | ZeroWidth {
+  sources.check_delimiter(source.delimiter)
+  if width == 0 { fail ZeroWidth {} }
+
+  var rng = random.new(plan.seed)
+  next_probe = random_probe(source, plan.reach, edit rng)
+  WideSampler { source, plan, width, rng, next_probe, turns: Turns.new(plan.count) }
+}
+
+// Hands out a range and charges it to the budget, or says why there's none.
+pub fn WideSampler.next_step(edit self) -> Step {
+  if @turns.is_complete(@source) { return :done }
+  if @out.size < @width and @next_pending() is some(pending) {
+    request = Request { id: @spent.reads, range: pending.range }
+    @spent.reads += 1
+    @spent.bytes += request.range.size
+    @out[request.id] = pending
+    return :read(request)
+  }
+
+  if @out.is_empty() { :done } else { :wait }
+}
+
+// Picks the earliest offset that needs a range, since the records of later ones have to wait for
+// it. So if that range doesn't fit the budget, no other is picked in its place.
+fn WideSampler.next_pending(edit self) -> Pending? {
+  while @half_read.first() is some(first) and not @turns.wants_rest(first.key, first.value.start) {
+    _ = @half_read.pop_first()
+  }
+
+  if @half_read.first() is some(first) {
+    range = first.value.probe.next_range(@source)
+    if not @check_budget(range) { return none }
+    entry = @half_read.pop_first() else panic("it was just there")
+    return Pending { range, turn: entry.key, probe: take entry.value.probe }
+  }
+
+  if @has_run_out or @turns.shows_enough(@source) { return none }
+  range = @next_probe.next_range(@source)
+  if not @check_budget(range) { return none }
+  probe = replace(edit @next_probe, random_probe(@source, @plan.reach, edit @rng))
+  @next_turn += 1
+  Pending { range, turn: @next_turn - 1, probe }
+}
+
+// Returns whether a range fits in what's left of the budget, and remembers if it doesn't.
+fn WideSampler.check_budget(edit self, range: Range) -> Bool {
+  fits = @spent.reads < @plan.budget.reads and range.size <= @plan.budget.bytes - @spent.bytes
+  if not fits { @has_run_out = true }
+  fits
+}
+
+// Takes the bytes of a range that's out, even after `:done`. If it fails, nothing has changed.
+pub fn WideSampler.supply(edit self, request: Request, bytes: [u8]) fails NotOut | WrongSize {
+  if @out.get(request.id)?.range != request.range { fail NotOut { request } }
+  if bytes.size != request.range.size {
+    fail WrongSize { asked: request.range, supplied: bytes.size }
+  }
+
+  var pending = @out.swap_remove(request.id) else panic("it was just there")
+  is_first_read = pending.probe.window.bytes.is_empty()
+  pending.probe.extend(bytes)
+  Pending { turn, probe, .. } = take pending
+  if @too_short is none { @too_short = probe.window.first_short_record(@source) }
+  if is_first_read {
+    glimpse = Glimpse { share: probe.share(@source), start: probe.accepted_start(@source) }
+    @turns.add_glimpse(turn, glimpse)
+  }
+
+  match probe.verdict(@source) {
+    :needs_more(start) => _ = @half_read.put(turn, HalfRead { start, probe })
+    :accepted(record) => @turns.add_record(@source, record)
+    :rejected => {}
+  }
+
+  @turns.settle(@source)
+}
+
+// Returns what has been drawn. You can call it at any time, even with ranges out.
+pub fn WideSampler.finish(take self) -> Outcome {
+  is_complete = @turns.is_complete(@source)
+  total = @turns.total(@source)
+  sample = Sample { records: @turns.into_records(), total, spent: @spent }
+  outcome_of(sample, @too_short, is_complete)
+}

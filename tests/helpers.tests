@@ -1,0 +1,39 @@
+// Sources and shorthands for the tests of draws that have many ranges out.
+
+import dipstick { Budget, Outcome, Plan, Range, Record, Sample, Source }
+
+pub const ample = Budget { reads: 10_000_000, bytes: 10_000_000_000 }
+
+// A thousand lines, each of which is its own number in nine digits.
+pub const digits: Text = List.filled_by(1000, number => "{number.zero_pad(9)}\n").join("")
+pub const digits_with_short_line: Text = "{digits[..5210]}abcd\nabcd\n{digits[5220..]}"
+pub const fruit = "fig\nbanana\nkiwi\nwatermelon\nplum\napricot\ndate\ncherry"
+
+pub fn lines(contents: [u8], min_length: Size) -> Source {
+  Source { size: contents.size, delimiter: "\n".bytes, min_length }
+}
+
+pub fn plan_for(count: Size) -> Plan { Plan { count, budget: ample, seed: 1 } }
+
+pub fn bytes_in(contents: [u8], range: Range) -> List<u8> {
+  contents[range.offset..range.offset + range.size]
+}
+
+pub fn digit_lines(numbers: [Int]) -> List<Record> {
+  numbers.map(number => Record { offset: number * 10, bytes: number.zero_pad(9).bytes })
+}
+
+// The sample of the digits with a count of 4, if nothing is read ahead.
+pub fn four_digit_lines() -> Sample {
+  Sample {
+    records: digit_lines([702, 520, 574, 391]),
+    total: :about(1000),
+    spent: Budget { reads: 4, bytes: 2052 },
+  }
+}
+
+pub fn any_sample(take outcome: Outcome) -> Sample {
+  match outcome {
+    :uniform(sample) | :partial(sample) | :biased(sample, _) => sample
+  }
+}

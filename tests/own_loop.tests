@@ -1,0 +1,116 @@
+import dipstick { BadDelimiter, Budget, NotOut, Plan, Range, Record, Request, Sample, Source }
+import dipstick { WideSampler, WrongSize, ZeroWidth }
+import random
+import ./helpers { ample, any_sample, bytes_in, digit_lines, digits, digits_with_short_line }
+import ./helpers { four_digit_lines, fruit, lines, plan_for }
+
+fn take_ranges(edit sampler: WideSampler) -> List<Request> {
+  var requests = List<Request>()
+  while sampler.next_step() is :read(request) { requests.push(request) }
+  requests
+}
+
+fn answer(edit sampler: WideSampler, contents: [u8], requests: [Request]) {
+  for request in requests { sampler.supply(request, bytes_in(contents, request.range)) }
+}
+
+test "ranges are handed out until the width is full, and can be answered last to first" {
+  var sampler = WideSampler.new(lines(digits, 9), plan_for(4), 4)
+  requests = take_ranges(edit sampler)
+  expect requests.map(request => request.range)
+    == [6772, 4947, 5484, 3656].map(offset => Range { offset, size: 513 })
+  expect sampler.next_step() == :wait
+
+  answer(edit sampler, digits, requests.reversed())
+  expect sampler.next_step() == :done
+  expect sampler.finish() == :uniform(four_digit_lines())
+}
+
+test "a draw that's cut short has only the records before the missing reply" {
+  (missing, numbers, total) = each((1, 1, dipstick.Total.about(1000)), (0, 0, :unknown))
+  var sampler = WideSampler.new(lines(digits, 9), plan_for(4), 4)
+  var requests = take_ranges(edit sampler)
+  requests.remove(missing)
+  answer(edit sampler, digits, requests)
+
+  records = digit_lines([702][..numbers])
+  expect sampler.finish() == :partial(Sample { ..four_digit_lines(), records, total })
+}
+
+test "a reply of the wrong size, a second reply and a made-up request are refused" {
+  var sampler = WideSampler.new(lines(digits, 9), plan_for(4), 4)
+  requests = take_ranges(edit sampler)
+  first = requests[0]
+  bytes = bytes_in(digits, first.range)
+  expect sampler.supply(first, bytes[..512]) fails WrongSize { supplied: 512, .. }
+  expect sampler.supply(Request { ..first, id: each(-1, 1, 4) }, bytes) fails NotOut { .. }
+  sampler.supply(first, bytes)
+  expect sampler.supply(first, bytes) fails NotOut { .. }
+
+  answer(edit sampler, digits, requests[1..])
+  expect sampler.finish() == :uniform(four_digit_lines())
+}
+
+test "ranges that are out count toward the budget, and are still waited for once it's spent" {
+  budget = each(Budget { ..ample, bytes: 2000 }, Budget { ..ample, reads: 3 })
+  var sampler = WideSampler.new(lines(digits, 9), Plan { ..plan_for(10), budget }, 8)
+  requests = take_ranges(edit sampler)
+  expect requests.map(request => request.range.offset) == [6772, 4947, 5484]
+  for request in requests {
+    expect sampler.next_step() == :wait
+    answer(edit sampler, digits, [request])
+  }
+
+  expect sampler.next_step() == :done
+  :partial(sample) = sampler.finish() else panic("the sample isn't partial")
+  expect sample.records == digit_lines([702, 520, 574])
+  expect sample.spent == Budget { reads: 3, bytes: 1539 }
+}
+
+test "a short record withdraws uniformity, even in a reply after the sample is complete" {
+  var sampler = WideSampler.new(lines(digits_with_short_line, 9), plan_for(1), 4)
+  requests = take_ranges(edit sampler)
+  answer(edit sampler, digits_with_short_line, requests[..1])
+  expect sampler.next_step() == :done and (copy sampler).finish() is :uniform(_)
+
+  answer(edit sampler, digits_with_short_line, requests[1..])
+  :biased(sample, too_short) = sampler.finish() else panic("the sample isn't biased")
+  expect sample.records == digit_lines([702])
+  expect too_short == Record { offset: 5210, bytes: "abcd".bytes }
+}
+
+test "ranges that cover the same bytes each need one reply, in any order" (order: Int) {
+  (count, total) = each((3, dipstick.Total.about(8)), (20, :exactly(8)))
+  var sampler = WideSampler.new(lines(fruit, 3), plan_for(count), 4)
+  var rng = random.new(order), out = take_ranges(edit sampler)
+  while not out.is_empty() {
+    request = out.remove(rng.below(out.size))
+    expect request.range == Range { offset: 0, size: 51 }
+    sampler.supply(request, fruit)
+    out.append(take_ranges(edit sampler))
+    expect sampler.supply(request, fruit) fails NotOut { .. }
+  }
+
+  :uniform(sample) = sampler.finish() else panic("the sample isn't uniform")
+  names: List<Text> = ["plum", "banana", "fig", "watermelon", "cherry", "apricot", "kiwi", "date"]
+  expect sample.records.map(record => record.bytes.utf8_lossy()) == names.first_items(count)
+  expect sample.total == total
+}
+
+test "a late reply doesn't hold up the others, which stop once they show enough records" {
+  (contents, min_length, count) = each((digits[..], 9, 100), (fruit, 3, 20))
+  var sampler = WideSampler.new(lines(contents, min_length), plan_for(count), 2)
+  :read(late) = sampler.next_step() else panic("no range was offered")
+  while sampler.next_step() is :read(request) { answer(edit sampler, contents, [request]) }
+  expect sampler.next_step() == :wait and sampler.spent.reads < 150
+  expect any_sample((copy sampler).finish()).records == []
+
+  answer(edit sampler, contents, [late])
+  expect sampler.next_step() == :done and sampler.finish() is :uniform(_)
+}
+
+test "a width of 0 or a bad delimiter is refused" {
+  expect WideSampler.new(lines(fruit, 3), plan_for(each(0, 1)), 0) fails ZeroWidth {}
+  source = Source { size: 9, delimiter: [], min_length: 1 }
+  expect WideSampler.new(source, plan_for(1), 4) fails BadDelimiter.empty
+}
