@@ -1,0 +1,223 @@
+// Generated draws, whose replies come in any order, against `draw` and against a plain scan.
+
+import ./model { Delimiter, Piece }
+
+type Tiny = Int where 0 <= it <= 8
+
+// The minimum may be false. With no limit of its own, a part of the budget is ample.
+data Setup {
+  pieces: List<Piece>,
+  kind: Delimiter,
+  min_length: Tiny,
+  count: Tiny,
+  reach: Tiny,
+  max_reads: u8?,
+  max_bytes: u8?,
+  seed: Int,
+}
+
+const no_limit = Budget { reads: 1 << 56, bytes: 1 << 56 }
+
+fn Setup.contents(self) -> List<u8> { model.assemble(@pieces, @kind.spelling.bytes) }
+
+fn Setup.source(self) -> Source {
+  Source { size: @contents().size, delimiter: @kind.spelling.bytes, min_length: @min_length }
+}
+
+fn Setup.plan(self) -> Plan {
+  budget = Budget {
+    reads: @max_reads.map(reads => Int(reads)) else no_limit.reads,
+    bytes: @max_bytes.map(bytes => Int(bytes) * 4) else no_limit.bytes,
+  }
+
+  Plan { count: @count, budget, seed: @seed, reach: @reach }
+}
+
+fn slice_of(contents: [u8], range: Range) -> List<u8> {
+  contents[range.offset..range.offset + range.size]
+}
+
+fn Outcome.sample(self) -> Sample {
+  match self {
+    :uniform(sample) | :partial(sample) | :biased(sample, _) => sample
+  }
+}
+
+// Takes ranges and answers them in a random order until it's told that it's done, and then answers
+// the rest. It calls `observe` with the sampler before and after each step or reply.
+fn run(
+  setup: Setup,
+  width: Size,
+  order: Int,
+  observe: fn(WideSampler, Event, WideSampler),
+) -> Outcome {
+  contents = setup.contents()
+  var sampler = WideSampler.new(setup.source(), setup.plan(), width)
+  var rng = random.new(order), out = List<Request>()
+  loop {
+    before = copy sampler
+    if out.is_empty() or rng.below(3) > 0 {
+      step = sampler.next_step()
+      observe(before, :took(step), sampler)
+      if step is :read(request) { out.push(request) }
+      if step is :done and out.is_empty() { return sampler.finish() }
+      expect not out.is_empty()
+    } else {
+      request = out.remove(rng.below(out.size))
+      sampler.supply(request, slice_of(contents, request.range))
+      observe(before, :answered(request), sampler)
+    }
+  }
+}
+
+type Event = took(Step) | answered(Request)
+
+test "in any order, a draw has the first of its seed's records, and all if it's complete" (
+  setup: Setup,
+  extra_width: Tiny,
+  order: Int,
+) {
+  contents = setup.contents()
+  full = draw(setup.source(), Plan { ..setup.plan(), budget: no_limit }, range => {
+    slice_of(contents, range)
+  }).sample()
+
+  _ = run(setup, 1 + extra_width, order, (_, event, sampler) => {
+    outcome = (copy sampler).finish()
+    Sample { records, total, .. } = outcome.sample()
+    is_complete = records.size == full.records.size
+    expect records == full.records[..records.size]
+    if is_complete { expect total == full.total }
+    if outcome is not :biased(_, _) { expect (outcome is :uniform(_)) == is_complete }
+    if event is :took(:done) and sampler.plan.budget == no_limit { expect is_complete }
+  })
+}
+
+test "at width 1, the ranges and the outcome are those of draw" (setup: Setup) {
+  contents = setup.contents()
+  var expected_ranges = List<Range>(), ranges = List<Range>()
+  expected = draw(setup.source(), setup.plan(), range => {
+    expected_ranges.push(range)
+    slice_of(contents, range)
+  })
+
+  outcome = run(setup, 1, 0, (_, event, _) => {
+    if event is :took(:read(request)) { ranges.push(request.range) }
+  })
+
+  expect outcome == expected and ranges == expected_ranges
+}
+
+test "every range is charged as it's handed out, within the budget and the width" (
+  setup: Setup,
+  extra_width: Tiny,
+  order: Int,
+) {
+  budget = setup.plan().budget
+  var spent = Budget { reads: 0, bytes: 0 }, out = 0
+  _ = run(setup, 1 + extra_width, order, (_, event, sampler) => {
+    match event {
+      :took(:read(request)) => {
+        expect request.range.size > 0
+        spent = Budget { reads: spent.reads + 1, bytes: spent.bytes + request.range.size }
+        out += 1
+      }
+      :took(_) => {}
+      :answered(_) => out -= 1
+    }
+
+    expect out <= 1 + extra_width and spent.reads <= budget.reads and spent.bytes <= budget.bytes
+    expect (copy sampler).finish().sample().spent == spent
+  })
+}
+
+test "the first short record in the bytes read around any offset is reported" (
+  setup: Setup,
+  extra_width: Tiny,
+  order: Int,
+) {
+  contents = setup.contents()
+  gap = setup.kind.spelling.size
+  short =
+    model.scan(contents, setup.kind.spelling).filter(record => record.bytes.size < setup.min_length)
+  var noticed: Record? = none
+  _ = run(setup, 1 + extra_width, order, (before, event, sampler) => {
+    if event is :answered(request) and noticed is none {
+      noticed = short.first_where(record => {
+        before.out[request.id].probe.window.start <= max(0, record.offset - gap)
+          and min(contents.size, record.offset + record.bytes.size + gap)
+            <= request.range.offset + request.range.size
+      })
+    }
+
+    reported: Record? = if (copy sampler).finish() is :biased(_, record) { record } else { none }
+    expect reported == noticed
+  })
+}
+
+test "new offsets fill the width until there are enough records or a range hasn't fitted" (
+  setup: Setup,
+  extra_width: Tiny,
+  order: Int,
+) {
+  contents = setup.contents()
+  gap = setup.kind.spelling.size
+  scanned = model.scan(contents, setup.kind.spelling)
+  var shown = Set<Size>(), whole = Set<Size>(), out = 0, was_refused = false
+  _ = run(setup, 1 + extra_width, order, (before, event, sampler) => {
+    is_enough = shown.size >= setup.count or whole.size == scanned.size
+    match event {
+      :took(:read(_)) => {
+        if sampler.next_turn > before.next_turn { expect not is_enough and not was_refused }
+        out += 1
+      }
+      :took(_) => if out <= extra_width and not is_enough {
+        expect sampler.plan.budget != no_limit
+        was_refused = true
+      }
+      :answered(request) => {
+        offset = before.out[request.id].probe.offset
+        hit = scanned.first_where(record => {
+          0 <= offset - record.offset < min(setup.min_length, record.bytes.size) + gap
+        })
+
+        if hit is some(record) {
+          _ = shown.add(record.offset)
+          end = min(contents.size, record.offset + record.bytes.size + gap)
+          if end <= request.range.offset + request.range.size { _ = whole.add(record.offset) }
+        }
+
+        out -= 1
+      }
+    }
+  })
+}
+
+test "replies that contradict each other cause no panic, repeat or endless wait" (
+  setup: Setup,
+  size: u8,
+  extra_width: Tiny,
+  order: Int,
+) {
+  noise = setup.contents() + "walrus".bytes
+  plan = Plan { ..setup.plan(), budget: Budget { reads: 100, bytes: 5000 } }
+  var sampler = WideSampler.new(Source { ..setup.source(), size }, plan, 1 + extra_width)
+  var rng = random.new(order), out = List<Request>()
+  loop {
+    match sampler.next_step() {
+      :read(request) => out.push(request)
+      :wait => {
+        request = out.remove(rng.below(out.size))
+        from = rng.below(noise.size)
+        sampler.supply(
+          request,
+          List.filled_by(request.range.size, at => noise[(from + at) % noise.size]),
+        )
+      }
+      :done => break
+    }
+  }
+
+  records = sampler.finish().sample().records
+  expect Set.of(records.map(record => record.offset)).size == records.size <= setup.count
+}
