@@ -1,8 +1,8 @@
 // Draws uniform random records from a delimited source that's too large to read.
 //
 // The package does no reading of its own. `draw` calls your function for each byte range that it
-// needs, and a `Sampler` does the same job with the loop left to you. A `WideSampler`, in
-// src/wide.stet, lets you have many ranges out at once.
+// needs, and a `Sampler` does the same job with the loop left to you. `draw_in_batches` and a
+// `WideSampler`, in src/wide.stet, do the same with many ranges out at once.
 
 pub module
 

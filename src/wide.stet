@@ -23,6 +23,38 @@ pub NotOut is Shown {
   fn text(self) -> LogLine { "request {@request.id} isn't waiting for a reply" }
 }
 
+// A reader returned more or fewer replies than its batch had ranges.
+pub data WrongCount { asked: Size, supplied: Size }
+
+pub WrongCount is Shown {
+  fn text(self) -> LogLine { "asked for {@asked} ranges, but got {@supplied}" }
+}
+
+// Draws a sample. `read_ranges` is given from 1 to `width` ranges at a time, and has to return
+// exactly their bytes, in the same order.
+pub fn draw_in_batches<E>(
+  source: Source,
+  plan: Plan,
+  width: Size,
+  read_ranges: fn([Range]) -> List<List<u8>> fails E,
+) -> Outcome fails E | BadDelimiter | ZeroWidth | WrongCount | WrongSize {
+  var sampler = WideSampler.new(source, plan, width)
+  loop {
+    var batch = List<Request>()
+    while sampler.next_step() is :read(request) { batch.push(request) }
+    if batch.is_empty() { return sampler.finish() }
+
+    replies = read_ranges(batch.map(request => request.range))
+    if replies.size != batch.size {
+      fail WrongCount { asked: batch.size, supplied: replies.size }
+    }
+
+    for at, request in batch {
+      sampler.supply(request, replies[at]) catch NotOut(_) { panic("each is only answered once") }
+    }
+  }
+}
+
 // A range that's out, and the offset that it's for.
 data Pending { range: Range, turn: Int, probe: Probe }
 
