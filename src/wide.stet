@@ -77,9 +77,22 @@ pub type WideSampler {
   has_run_out: Bool = false,  // Whether a range hasn't fitted the budget.
   too_short: Record? = none,
 }
+  claim @spent.reads <= @plan.budget.reads and @spent.bytes <= @plan.budget.bytes
+  claim @width > 0 and @out.size <= @width
+  claim sources.cannot_overlap(@source.delimiter) and @half_read.is_valid()
+  claim @next_probe.is_waiting(@source, @plan.reach) and @next_probe.window.bytes.is_empty()
+  claim every id, pending in @out { id < @spent.reads and pending.is_sound(@source, @plan) }
+  claim every entry in @half_read.entries() { entry.value.probe.is_waiting(@source, @plan.reach) }
+  claim if @source.size == 0 { @turns.drawn.is_all_of(@source) }
+  // The first short record that's found is never forgotten or replaced.
+  claim every method {
+    if old @too_short is not none { @too_short == old @too_short }
+  }
 
 pub fn WideSampler.new(take source: Source, plan: Plan, width: Size) -> WideSampler
     fails BadDelimiter | ZeroWidth {
+  claim succeeds == (sources.cannot_overlap((old source).delimiter) and width > 0)
+
   sources.check_delimiter(source.delimiter)
   if width == 0 { fail ZeroWidth {} }
 
@@ -90,6 +103,25 @@ pub fn WideSampler.new(take source: Source, plan: Plan, width: Size) -> WideSamp
 
 // Hands out a range and charges it to the budget, or says why there's none.
 pub fn WideSampler.next_step(edit self) -> Step {
+  claim @source == old @source and @plan == old @plan and @width == old @width
+  claim if result is :read(request) {
+    request.range.size > 0
+      and request.range.offset + request.range.size <= @source.size
+      and @spent.reads == old @spent.reads + 1
+      and @spent.bytes == old @spent.bytes + request.range.size
+      and @count_out() == (old self).count_out() + 1
+  } else {
+    @spent == old @spent and @count_out() == (old self).count_out()
+  }
+
+  // An id is never used twice, so a second reply can't pass for another request's.
+  claim if result is :read(request) { request.id == old @spent.reads }
+  claim every other: Request {
+    @is_out(other) == ((old self).is_out(other) or result == :read(other))
+  }
+
+  claim if result is :wait { @count_out() > 0 }
+
   if @turns.is_complete(@source) { return :done }
   if @out.size < @width and @next_pending() is some(pending) {
     request = Request { id: @spent.reads, range: pending.range }
@@ -105,6 +137,15 @@ pub fn WideSampler.next_step(edit self) -> Step {
 // Picks the earliest offset that needs a range, since the records of later ones have to wait for
 // it. So if that range doesn't fit the budget, no other is picked in its place.
 fn WideSampler.next_pending(edit self) -> Pending? {
+  claim @source == old @source and @plan == old @plan and @width == old @width
+  claim @spent == old @spent and identical(@out, old @out) and identical(@turns, old @turns)
+  claim @too_short == old @too_short
+  claim if result is some(pending) {
+    pending.is_sound(@source, @plan)
+      and @spent.reads < @plan.budget.reads
+      and @spent.bytes + pending.range.size <= @plan.budget.bytes
+  }
+
   while @half_read.first() is some(first) and not @turns.wants_rest(first.key, first.value.start) {
     _ = @half_read.pop_first()
   }
@@ -133,6 +174,17 @@ fn WideSampler.check_budget(edit self, range: Range) -> Bool {
 
 // Takes the bytes of a range that's out, even after `:done`. If it fails, nothing has changed.
 pub fn WideSampler.supply(edit self, request: Request, bytes: [u8]) fails NotOut | WrongSize {
+  claim succeeds == ((old self).is_out(request) and bytes.size == request.range.size)
+  claim if fails { identical(self, old self) }
+  claim @source == old @source and @plan == old @plan and @width == old @width
+  claim @spent == old @spent
+  claim if succeeds { @count_out() == (old self).count_out() - 1 }
+  claim every other: Request {
+    if succeeds {
+      @is_out(other) == ((old self).is_out(other) and other != request)
+    }
+  }
+
   if @out.get(request.id)?.range != request.range { fail NotOut { request } }
   if bytes.size != request.range.size {
     fail WrongSize { asked: request.range, supplied: bytes.size }
@@ -159,8 +211,25 @@ pub fn WideSampler.supply(edit self, request: Request, bytes: [u8]) fails NotOut
 
 // Returns what has been drawn. You can call it at any time, even with ranges out.
 pub fn WideSampler.finish(take self) -> Outcome {
+  claim sample_in(result).spent == old @spent
+  claim drawn.are_distinct(sample_in(result).records)
+  claim if result is :biased(_, found) { old @too_short == found } else { old @too_short is none }
+
   is_complete = @turns.is_complete(@source)
   total = @turns.total(@source)
   sample = Sample { records: @turns.into_records(), total, spent: @spent }
   outcome_of(sample, @too_short, is_complete)
+}
+
+// The claims above are written in these terms.
+
+pub spec fn WideSampler.is_out(self, request: Request) -> Bool {
+  @out.get(request.id) is some(pending) and pending.range == request.range
+}
+
+pub spec fn WideSampler.count_out(self) -> Int { @out.size }
+
+// Whether this is the range that its probe needs next.
+spec fn Pending.is_sound(self, source: Source, plan: Plan) -> Bool {
+  @probe.is_waiting(source, plan.reach) and @range == @probe.next_range(source)
 }
