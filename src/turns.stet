@@ -4,8 +4,10 @@
 // ones, which need fewer reads, and those in whichever part of the source answers soonest.
 
 import sorted { SortedMap }
-import ./drawn { Drawn }
+import ./choice { any_near_start, chosen_by, fair_sample, is_near_start, nth_roll }
+import ./drawn { Drawn, offsets_of }
 import ./estimate { Estimator, Total }
+import ./records { is_record, keeps_promise }
 import ./source { Record, Source }
 
 // What an offset's first range showed: its share, and the start of the record that it accepts.
@@ -24,11 +26,38 @@ pub type Turns {
   finds: Map<Size, Find> = Map(),  // By the record's start.
   covered_bytes: Int = 0,  // How much of the source the whole records take up, drawn or not.
 }
+  claim @glimpses.is_valid() and @settled >= 0 and @drawn.records.size <= @count
+  claim every start, find in @finds {
+    if find.record is some(record) { record.offset == start }
+  }
+  // An offset that accepts a record has a share.
+  claim every entry in @glimpses.entries() {
+    entry.value.share is not none or entry.value.start is none
+  }
+  claim @estimator.has_share or @drawn.records.is_empty()
 
 pub fn Turns.new(count: Size) -> Turns { Turns { count } }
 
 // Takes in what a turn's first range showed.
 pub fn Turns.add_glimpse(edit self, turn: Int, glimpse: Glimpse) {
+  proved require glimpse.share is not none or glimpse.start is none
+
+  claim @count == old @count and @settled == old @settled and identical(@drawn, old @drawn)
+  claim every source: Source {
+    if (old self).has_no_short(source) { @has_no_short(source) }
+  }
+
+  claim every limit: Int {
+    if (old self).is_before(limit) and turn < limit { @is_before(limit) }
+  }
+
+  claim every contents: [u8], source: Source, seed: Int, reach: Size {
+    if (old self).agrees_with(contents, source, seed, reach)
+        and glimpse.is_true(contents, source, reach, nth_roll(source, seed, turn).offset) {
+      @agrees_with(contents, source, seed, reach)
+    }
+  }
+
   _ = @glimpses.put(turn, glimpse)
   start = glimpse.start else return
   if @drawn.has(start) { return }
@@ -41,6 +70,12 @@ pub fn Turns.add_glimpse(edit self, turn: Int, glimpse: Glimpse) {
 // Forgets the latest turns while they have more records than the sample will take.
 fn Turns.drop_surplus(edit self) {
   while @drawn.records.size + @finds.size > @count {
+    invariant every entry in @glimpses.entries() {
+      any earlier in old @glimpses.entries() { identical(entry, earlier) }
+    }
+
+    invariant every start, find in @finds { identical((old @finds).get(start), some(find)) }
+
     latest = @glimpses.pop_last() else panic("every find has a glimpse")
     if latest.value.start is some(start) and @finds.get(start)?.turn == latest.key {
       @finds.swap_remove(start)
@@ -50,6 +85,22 @@ fn Turns.drop_surplus(edit self) {
 
 // Takes in a whole record, whichever turn read it.
 pub fn Turns.add_record(edit self, source: Source, take record: Record) {
+  claim @count == old @count and @settled == old @settled and identical(@drawn, old @drawn)
+  claim if (old self).has_no_short(source) and record.bytes.size >= source.min_length {
+    @has_no_short(source)
+  }
+
+  claim every limit: Int {
+    if (old self).is_before(limit) { @is_before(limit) }
+  }
+
+  claim every contents: [u8], seed: Int, reach: Size {
+    if (old self).agrees_with(contents, source, seed, reach)
+        and is_record(contents, source.delimiter, record) {
+      @agrees_with(contents, source, seed, reach)
+    }
+  }
+
   edit find = @finds.get(record.offset) else return
   if find.record is not none { return }
   @covered_bytes += source.bytes_covered_by(record)
@@ -58,7 +109,34 @@ pub fn Turns.add_record(edit self, source: Source, take record: Record) {
 
 // Settles each turn that has all its replies, up to the first that doesn't or a complete sample.
 pub fn Turns.settle(edit self, source: Source) {
+  claim @count == old @count
+  claim if old @drawn.is_tallied(source) { @drawn.is_tallied(source) }
+  claim if old @drawn.is_all_of(source) { @drawn.is_all_of(source) }
+  claim if (old self).has_no_short(source) { @has_no_short(source) }
+  claim every limit: Int {
+    if (old self).is_before(limit) { @is_before(limit) }
+  }
+
+  claim every contents: [u8], seed: Int, reach: Size {
+    if (old self).agrees_with(contents, source, seed, reach) {
+      @agrees_with(contents, source, seed, reach)
+    }
+  }
+
   while @current_glimpse(source) is some(glimpse) {
+    invariant if old @drawn.is_tallied(source) { @drawn.is_tallied(source) }
+    invariant if old @drawn.is_all_of(source) { @drawn.is_all_of(source) }
+    invariant if (old self).has_no_short(source) { @has_no_short(source) }
+    invariant every limit: Int {
+      if (old self).is_before(limit) { @is_before(limit) }
+    }
+
+    invariant every contents: [u8], seed: Int, reach: Size {
+      if (old self).agrees_with(contents, source, seed, reach) {
+        @agrees_with(contents, source, seed, reach)
+      }
+    }
+
     if glimpse.start is some(start) and not @drawn.has(start) {
       if @finds.get(start)?.record is none { return }
       find = @finds.swap_remove(start) else panic("it was just there")
@@ -98,3 +176,59 @@ pub fn Turns.total(self, source: Source) -> Total {
 }
 
 pub fn Turns.into_records(take self) -> List<Record> { @drawn.into_records() }
+
+// The claims above are written in these terms.
+
+// Whether all that's held is true of a source with these contents, and of this seed's offsets.
+pub spec fn Turns.agrees_with(
+  self,
+  contents: [u8],
+  source: Source,
+  seed: Int,
+  reach: Size,
+) -> Bool {
+  every record in @drawn.records { is_record(contents, source.delimiter, record) }
+    and every _, find in @finds {
+      if find.record is some(record) { is_record(contents, source.delimiter, record) }
+    }
+    and every entry in @glimpses.entries() {
+      entry.value.is_true(contents, source, reach, nth_roll(source, seed, entry.key).offset)
+    }
+    and @estimator.has_share == any_near_start(contents, source, seed, reach, @settled)
+    and if keeps_promise(contents, source, 0, source.size) {
+      offsets_of(@drawn.records) == fair_sample(contents, source, seed, @settled)
+    }
+}
+
+pub spec fn Glimpse.is_true(
+  self,
+  contents: [u8],
+  source: Source,
+  reach: Size,
+  offset: Int,
+) -> Bool {
+  (@share is not none) == is_near_start(contents, source, reach, offset)
+    and if keeps_promise(contents, source, 0, source.size) {
+      match chosen_by(contents, source, offset) {
+        some(chosen) => @start is some(start) and start == chosen
+        none => @start is none
+      }
+    }
+}
+
+pub spec fn Turns.has_no_short(self, source: Source) -> Bool {
+  every record in @drawn.records { record.bytes.size >= source.min_length }
+    and every _, find in @finds {
+      if find.record is some(record) { record.bytes.size >= source.min_length }
+    }
+}
+
+// Whether every turn that has been heard from is before `limit`.
+pub spec fn Turns.is_before(self, limit: Int) -> Bool {
+  @settled <= limit and every entry in @glimpses.entries() { entry.key < limit }
+}
+
+// How many offsets count toward the estimate.
+pub spec fn Turns.counted(self, source: Source) -> Int {
+  if @current_glimpse(source) is none { @settled } else { @settled + 1 }
+}

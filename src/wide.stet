@@ -81,8 +81,17 @@ pub type WideSampler {
   claim @width > 0 and @out.size <= @width
   claim sources.cannot_overlap(@source.delimiter) and @half_read.is_valid()
   claim @next_probe.is_waiting(@source, @plan.reach) and @next_probe.window.bytes.is_empty()
-  claim every id, pending in @out { id < @spent.reads and pending.is_sound(@source, @plan) }
-  claim every entry in @half_read.entries() { entry.value.probe.is_waiting(@source, @plan.reach) }
+  claim every id, pending in @out {
+    id < @spent.reads and pending.is_sound(@source, @plan, @next_turn)
+  }
+  claim every entry in @half_read.entries() {
+    entry.key < @next_turn and has_turn(entry.value.probe, @source, @plan, entry.key)
+  }
+  claim @turns.count == @plan.count and @turns.drawn.is_tallied(@source)
+  // Each of the seed's offsets has the turn that it would have in `draw`.
+  claim 0 <= @next_turn <= @spent.reads and @turns.is_before(@next_turn)
+  claim @next_probe.offset == nth_roll(@source, @plan.seed, @next_turn).offset
+  claim identical(@rng, nth_roll(@source, @plan.seed, @next_turn).rng)
   claim if @source.size == 0 { @turns.drawn.is_all_of(@source) }
   // The first short record that's found is never forgotten or replaced.
   claim every method {
@@ -92,6 +101,9 @@ pub type WideSampler {
 pub fn WideSampler.new(take source: Source, plan: Plan, width: Size) -> WideSampler
     fails BadDelimiter | ZeroWidth {
   claim succeeds == (sources.cannot_overlap((old source).delimiter) and width > 0)
+  claim every contents: [u8] {
+    if succeeds and contents.size == result.source.size { result.agrees_with(contents) }
+  }
 
   sources.check_delimiter(source.delimiter)
   if width == 0 { fail ZeroWidth {} }
@@ -121,13 +133,15 @@ pub fn WideSampler.next_step(edit self) -> Step {
   }
 
   claim if result is :wait { @count_out() > 0 }
+  claim every contents: [u8] {
+    if (old self).agrees_with(contents) { @agrees_with(contents) }
+  }
 
   if @turns.is_complete(@source) { return :done }
+  id = @spent.reads
   if @out.size < @width and @next_pending() is some(pending) {
-    request = Request { id: @spent.reads, range: pending.range }
-    @spent.reads += 1
-    @spent.bytes += request.range.size
-    @out[request.id] = pending
+    request = Request { id, range: pending.range }
+    @out[id] = pending
     return :read(request)
   }
 
@@ -138,38 +152,55 @@ pub fn WideSampler.next_step(edit self) -> Step {
 // it. So if that range doesn't fit the budget, no other is picked in its place.
 fn WideSampler.next_pending(edit self) -> Pending? {
   claim @source == old @source and @plan == old @plan and @width == old @width
-  claim @spent == old @spent and identical(@out, old @out) and identical(@turns, old @turns)
-  claim @too_short == old @too_short
+  claim identical(@out, old @out) and identical(@turns, old @turns) and @too_short == old @too_short
   claim if result is some(pending) {
-    pending.is_sound(@source, @plan)
-      and @spent.reads < @plan.budget.reads
-      and @spent.bytes + pending.range.size <= @plan.budget.bytes
+    pending.is_sound(@source, @plan, @next_turn)
+      and @spent.reads == old @spent.reads + 1
+      and @spent.bytes == old @spent.bytes + pending.range.size
+  } else {
+    @spent == old @spent
+  }
+
+  claim every contents: [u8] {
+    if (old self).agrees_with(contents) {
+      @agrees_with(contents)
+        and if result is some(pending) { pending.probe.window.shows(@source, contents) }
+    }
   }
 
   while @half_read.first() is some(first) and not @turns.wants_rest(first.key, first.value.start) {
+    invariant every contents: [u8] {
+      if (old self).agrees_with(contents) { @agrees_with(contents) }
+    }
+
     _ = @half_read.pop_first()
   }
 
   if @half_read.first() is some(first) {
     range = first.value.probe.next_range(@source)
-    if not @check_budget(range) { return none }
+    if not @charge(range) { return none }
     entry = @half_read.pop_first() else panic("it was just there")
     return Pending { range, turn: entry.key, probe: take entry.value.probe }
   }
 
   if @has_run_out or @turns.shows_enough(@source) { return none }
   range = @next_probe.next_range(@source)
-  if not @check_budget(range) { return none }
+  if not @charge(range) { return none }
   probe = replace(edit @next_probe, random_probe(@source, @plan.reach, edit @rng))
   @next_turn += 1
   Pending { range, turn: @next_turn - 1, probe }
 }
 
-// Returns whether a range fits in what's left of the budget, and remembers if it doesn't.
-fn WideSampler.check_budget(edit self, range: Range) -> Bool {
-  fits = @spent.reads < @plan.budget.reads and range.size <= @plan.budget.bytes - @spent.bytes
-  if not fits { @has_run_out = true }
-  fits
+// Charges a range to the budget, or returns false if it doesn't fit.
+fn WideSampler.charge(edit self, range: Range) -> Bool {
+  if @spent.reads == @plan.budget.reads or range.size > @plan.budget.bytes - @spent.bytes {
+    @has_run_out = true
+    return false
+  }
+
+  @spent.reads += 1
+  @spent.bytes += range.size
+  true
 }
 
 // Takes the bytes of a range that's out, even after `:done`. If it fails, nothing has changed.
@@ -185,6 +216,23 @@ pub fn WideSampler.supply(edit self, request: Request, bytes: [u8]) fails NotOut
     }
   }
 
+  claim every contents: [u8] {
+    if succeeds
+        and (old self).agrees_with(contents)
+        and appears_at(contents, bytes, request.range.offset) {
+      @agrees_with(contents)
+        and if @too_short is none {
+          keeps_promise(contents, @source, request.range.offset, request.range.offset + bytes.size)
+            and keeps_promise(
+              contents,
+              @source,
+              request.range.offset - (old self).read_before(request),
+              request.range.offset + bytes.size,
+            )
+        }
+    }
+  }
+
   if @out.get(request.id)?.range != request.range { fail NotOut { request } }
   if bytes.size != request.range.size {
     fail WrongSize { asked: request.range, supplied: bytes.size }
@@ -195,14 +243,41 @@ pub fn WideSampler.supply(edit self, request: Request, bytes: [u8]) fails NotOut
   pending.probe.extend(bytes)
   Pending { turn, probe, .. } = take pending
   if @too_short is none { @too_short = probe.window.first_short_record(@source) }
+  prove every contents: [u8] {
+    if (old self).agrees_with(contents) and appears_at(contents, bytes, request.range.offset) {
+      probe.window.shows(@source, contents)
+    }
+  }
+
+  verdict = probe.verdict(@source)
   if is_first_read {
     glimpse = Glimpse { share: probe.share(@source), start: probe.accepted_start(@source) }
+    prove every contents: [u8] {
+      if probe.window.shows(@source, contents) {
+        glimpse.is_true(contents, @source, @plan.reach, probe.offset)
+      }
+    } by {
+      probes.has_share_near_start(probe, @source, @plan.reach, contents)
+      if keeps_promise(contents, @source, 0, @source.size) {
+        probes.verdict_is_as_chosen(probe, @source, contents)
+      }
+    }
+
     @turns.add_glimpse(turn, glimpse)
   }
 
-  match probe.verdict(@source) {
+  match verdict {
     :needs_more(start) => _ = @half_read.put(turn, HalfRead { start, probe })
-    :accepted(record) => @turns.add_record(@source, record)
+    :accepted(record) => {
+      // The record is in view, so it would have been found above if it were short.
+      prove every contents: [u8] {
+        if probe.window.shows(@source, contents) and @too_short is none {
+          record.bytes.size >= @source.min_length
+        }
+      }
+
+      @turns.add_record(@source, record)
+    }
     :rejected => {}
   }
 
@@ -214,6 +289,15 @@ pub fn WideSampler.finish(take self) -> Outcome {
   claim sample_in(result).spent == old @spent
   claim drawn.are_distinct(sample_in(result).records)
   claim if result is :biased(_, found) { old @too_short == found } else { old @too_short is none }
+  claim every contents: [u8] {
+    if (old self).agrees_with(contents) {
+      is_right(contents, old @source, old @plan, result)
+        and (sample_in(result).total is :unknown)
+          == says_nothing(contents, old @source, old @plan, (old self).offsets_counted())
+    }
+  } by {
+    coverage.only_all_records_fill_source(contents, old @source, old @turns.drawn.records)
+  }
 
   is_complete = @turns.is_complete(@source)
   total = @turns.total(@source)
@@ -223,13 +307,51 @@ pub fn WideSampler.finish(take self) -> Outcome {
 
 // The claims above are written in these terms.
 
+// What `draw` claims of its outcome. Nothing here depends on the width or on the order of replies.
+pub spec fn is_right(contents: [u8], source: Source, plan: Plan, outcome: Outcome) -> Bool {
+  sample = sample_in(outcome)
+  every record in sample.records { is_record(contents, source.delimiter, record) }
+    and is_fair(contents, source, plan.seed, sample.records)
+    and has_right_size(contents, source, plan, outcome)
+    and has_right_total(contents, source, sample)
+    and if outcome is :biased(_, too_short) {
+      is_short_record(contents, source, too_short)
+    } else {
+      are_long_enough(sample.records, source)
+    }
+}
+
 pub spec fn WideSampler.is_out(self, request: Request) -> Bool {
   @out.get(request.id) is some(pending) and pending.range == request.range
 }
 
 pub spec fn WideSampler.count_out(self) -> Int { @out.size }
 
-// Whether this is the range that its probe needs next.
-spec fn Pending.is_sound(self, source: Source, plan: Plan) -> Bool {
-  @probe.is_waiting(source, plan.reach) and @range == @probe.next_range(source)
+// How many bytes had been read around a request's offset. Its range follows them.
+pub spec fn WideSampler.read_before(self, request: Request) -> Int {
+  if @out.get(request.id) is some(pending) { pending.probe.window.bytes.size } else { 0 }
+}
+
+// How many of the seed's offsets count toward the estimate.
+pub spec fn WideSampler.offsets_counted(self) -> Int { @turns.counted(@source) }
+
+// Whether all that a sampler holds is true of a source with these contents.
+pub spec fn WideSampler.agrees_with(self, contents: [u8]) -> Bool {
+  @next_probe.window.shows(@source, contents)
+    and every _, pending in @out { pending.probe.window.shows(@source, contents) }
+    and every entry in @half_read.entries() { entry.value.probe.window.shows(@source, contents) }
+    and @turns.agrees_with(contents, @source, @plan.seed, @plan.reach)
+    and if @too_short is some(record) { is_short_record(contents, @source, record) }
+    and if @too_short is none { @turns.has_no_short(@source) }
+}
+
+// Whether this is the range that's needed next, for an offset that has been given its turn.
+spec fn Pending.is_sound(self, source: Source, plan: Plan, next_turn: Int) -> Bool {
+  @turn < next_turn
+    and has_turn(@probe, source, plan, @turn)
+    and @range == @probe.next_range(source)
+}
+
+spec fn has_turn(probe: Probe, source: Source, plan: Plan, turn: Int) -> Bool {
+  probe.is_waiting(source, plan.reach) and probe.offset == nth_roll(source, plan.seed, turn).offset
 }
