@@ -2,11 +2,11 @@
 //
 // The package does no reading of its own. `draw` calls your function for each byte range that it
 // needs, and a `Sampler` does the same job with the loop left to you. `draw_in_batches` and a
-// `WideSampler`, in src/wide.stet, do the same with many ranges out at once.
+// `WideSampler`, which are in its two parts, do the same with many ranges out at once.
 
 pub module
 
-part src/wide
+part src/batches, src/wide
 
 import random
 import sorted { SortedMap }
