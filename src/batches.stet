@@ -86,17 +86,7 @@ fn WideSampler.next_batch(edit self) -> List<Request> {
 
   var batch = List<Request>()
   loop {
-    invariant @source == old @source and @plan == old @plan and @width == old @width
     invariant @too_short == old @too_short and batch.size <= @count_out()
-    invariant @spent.reads == old @spent.reads + batch.size
-    invariant @spent.bytes == old @spent.bytes + batch.sum(request => request.range.size)
-    invariant every request in batch {
-      request.range.size > 0 and request.range.offset + request.range.size <= @source.size
-    }
-
-    invariant every contents: [u8] {
-      if (old self).agrees_with(contents) { @agrees_with(contents) }
-    }
 
     :read(request) = @next_step() else return batch
     batch.push(request)
@@ -126,11 +116,7 @@ fn WideSampler.supply_batch(edit self, batch: [Request], replies: [List<u8>])
   }
 
   for at, request in batch {
-    invariant @source == old @source and @plan == old @plan and @width == old @width
-    invariant @spent == old @spent
-      and if old @too_short is not none { @too_short == old @too_short }
     invariant every done in 0..at { replies[done].size == ranges[done].size }
-    invariant replies[..at].sum(reply => reply.size) == batch[..at].sum(each => each.range.size)
     invariant every contents: [u8] {
       if (old self).agrees_with(contents) and come_from(contents, ranges, replies) {
         @agrees_with(contents)

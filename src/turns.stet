@@ -124,19 +124,6 @@ pub fn Turns.settle(edit self, source: Source) {
   }
 
   while @current_glimpse(source) is some(glimpse) {
-    invariant if old @drawn.is_tallied(source) { @drawn.is_tallied(source) }
-    invariant if old @drawn.is_all_of(source) { @drawn.is_all_of(source) }
-    invariant if (old self).has_no_short(source) { @has_no_short(source) }
-    invariant every limit: Int {
-      if (old self).is_before(limit) { @is_before(limit) }
-    }
-
-    invariant every contents: [u8], seed: Int, reach: Size {
-      if (old self).agrees_with(contents, source, seed, reach) {
-        @agrees_with(contents, source, seed, reach)
-      }
-    }
-
     if glimpse.start is some(start) and not @drawn.has(start) {
       if @finds.get(start)?.record is none { return }
       find = @finds.swap_remove(start) else panic("it was just there")

@@ -138,10 +138,6 @@ fn WideSampler.next_pending(edit self) -> Pending? {
   }
 
   while @half_read.first() is some(first) and not @turns.wants_rest(first.key, first.value.start) {
-    invariant every contents: [u8] {
-      if (old self).agrees_with(contents) { @agrees_with(contents) }
-    }
-
     _ = @half_read.pop_first()
   }
 

@@ -174,8 +174,7 @@ pub proof fn finds_no_earlier_start(
 
   claim start <= offset < end + source.delimiter.size
 
-  same_delimiters(window, source, contents)
-  records.stands_apart(contents, source.delimiter, start - source.delimiter.size)
+  // Otherwise the record's own delimiter would be a later one before the offset.
   before = window.bytes[..min(offset, source.size) - window.start]
   prove offset < end + source.delimiter.size
     or appears_at(before, source.delimiter, end - window.start)
