@@ -109,6 +109,39 @@ test "a late reply doesn't hold up the others, which stop once they show enough 
   expect sampler.next_step() == :done and sampler.finish() is :uniform(_)
 }
 
+// The first offset of each of these seeds accepts the first line. The second accepts the same line,
+// or the other one.
+const two_long_lines = "{"x".repeat(499)}\n".repeat(2)
+const same_line_seed = 2492
+const other_line_seed = 1477
+
+test "a long record isn't read on for an offset that's known not to be needed" {
+  plan = Plan { ..plan_for(1), seed: each(same_line_seed, other_line_seed), reach: 0 }
+  var sampler = WideSampler.new(lines(two_long_lines, 9), plan, 2)
+  var requests = take_ranges(edit sampler)
+  if each(false, true) { requests.reverse() }
+  while not requests.is_empty() {
+    answer(edit sampler, two_long_lines, requests)
+    requests = take_ranges(edit sampler)
+    expect requests.size <= 1
+  }
+
+  expect sampler.finish() is :uniform(sample) and sample.records[0].offset == 0
+}
+
+test "once a range hasn't fitted the budget, earlier offsets are read on but no new one is tried" {
+  plan = Plan { count: 2, budget: Budget { ..ample, bytes: 250 }, seed: same_line_seed, reach: 0 }
+  var sampler = WideSampler.new(lines(two_long_lines, 9), plan, 2)
+  requests = take_ranges(edit sampler)
+  answer(edit sampler, two_long_lines, requests[1..])
+  while sampler.next_step() is :read(request) { answer(edit sampler, two_long_lines, [request]) }
+  expect sampler.spent.bytes == 191
+
+  // This leaves room in the width and the budget for a new offset's 21 bytes.
+  answer(edit sampler, two_long_lines, requests[..1])
+  expect take_ranges(edit sampler).map(request => request.range) == [Range { offset: 15, size: 15 }]
+}
+
 test "a width of 0 or a bad delimiter is refused" {
   expect WideSampler.new(lines(fruit, 3), plan_for(each(0, 1)), 0) fails ZeroWidth {}
   source = Source { size: 9, delimiter: [], min_length: 1 }
