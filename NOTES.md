@@ -1,11 +1,13 @@
 # Notes
 
 ## Open questions
-- **What is a caller's own loop told when the budget is used up, but ranges are still out?** We say
-  to wait, since their replies may still add records. It's only told that it's done once the sample
-  is complete, or nothing is out and nothing more is affordable, so finishing then loses no record.
-- **Does a reply "show" a record whose end it doesn't reach?** We say yes, since that record is sure
-  to be drawn if the budget lasts. So no new offsets are tried while the last few are read to their ends.
+- **Does a short row in the bytes read for the header make the sample biased?** We say yes. The ticket
+  asks for the outcome of the source without its header, whose draw might never read that row, but
+  rule 5 covers any reply. That row is the one reported, as the first noticed. The ranges, rows and
+  total aren't affected.
+- **What if the budget runs out before the header's end?** The ticket says that every sample has the
+  header, but rule 3 comes first. We give what finishing early gives: a partial sample with no header,
+  no records and an unknown total, even for a count of 0.
 
 ## Rules that must always hold
 1. Every record that I get is whole, and is byte for byte what my source holds at its offset, even
@@ -22,6 +24,10 @@
 7. Neither the width nor the order and timing of replies changes which records my seed draws. Quick
    replies are never favored.
 8. I never have more ranges out than my width.
+9. A header is never drawn, counted in the total, or reported as too short. The other records are the
+   rows, and the rules above are about them.
+10. My seed draws the same rows as it would from the source without its header.
+11. If I don't say that there's a header, the first record is like any other, and costs no extra read.
 
 ## Other rules
 - A sample is partial, and not uniform, if the budget runs out. One that only just fits is uniform.
@@ -29,7 +35,7 @@
 - A source is never just read whole because it's small, even if that would be cheaper.
 - A delimiter that can overlap itself, such as `\n\n`, is refused.
 - Two records with the same bytes at different offsets are different records, and both may be drawn.
-- An empty source, or a count of 0, gives an empty uniform sample without any read.
+- An empty source, or a count of 0, gives an empty uniform sample with no read but a header's.
 - A range is never empty, and is never trimmed to fit the budget, so some budget may be left unused.
 - A reply of the wrong size costs no budget of its own, and the same range is still wanted.
 - A short record is found if both of its edges are in the bytes read around one offset, whether or
@@ -42,10 +48,13 @@
 
 With many ranges out at once:
 - A width of 0 is refused with a failure, even if there's nothing to draw.
-- Ranges are offered until the width is full. The rest of a long record comes before any new offset,
-  and the earliest offset's comes first.
+- Once any header has been read, ranges are offered until the width is full. The rest of a long record
+  comes before any new offset, and the earliest offset's comes first.
+- If the budget is used up but ranges are still out, a caller's own loop is told to wait. It's only
+  told that it's done once the sample is complete, or nothing is out and nothing more is affordable.
 - No new offset is tried once the replies in hand show `count` records or all of the source's, or
   once a range hasn't fitted the budget. Earlier offsets may still be read further.
+- A reply shows a record if it shows that record's start to be accepted, even without its end.
 - An offset isn't read further if its record is already in hand, or if earlier offsets are known to
   have that record, or to have `count` others.
 - A record joins the sample, and an offset counts toward the estimate, only when every earlier offset
@@ -54,3 +63,14 @@ With many ranges out at once:
 - Each range that's out needs its own reply, even if another covers the same bytes. A reply of the
   wrong size, or to a range that isn't out, is refused and changes nothing.
 - At width 1, with every range answered, the ranges and the outcome are those of `draw`.
+
+With a header:
+- The first record is the header, even if it's empty or lacks its delimiter. An empty source has none.
+- A sample has the header's bytes, without the delimiter, whatever its outcome or count, once the
+  replies have shown the header's end. Until then it's partial, with no records and an unknown total.
+- The header is read first, one range at a time at any width. The first range starts at 0 and is as
+  large as the reach, as raised. Each later one doubles what has been read, or runs to the source's end.
+- Those ranges are charged to the budget. With what's left, the draw is that of the source with the
+  header and its delimiter cut off, so rows that came with the header are read again if they're needed.
+- All offsets are counted from the source's real start.
+- The demo's `--header` prints the header first, at offset 0, and doesn't count it among the lines.
