@@ -14,6 +14,7 @@ import ./src/choice { fair_sample, is_near_start, nth_roll }
 import ./src/coverage
 import ./src/drawn { Drawn, offsets_of }
 import ./src/estimate { Estimator }
+import ./src/layout { Layout }
 import ./src/probe as probes { Probe, is_as_chosen }
 import ./src/records { are_all, is_record, keeps_promise }
 import ./src/source as sources
@@ -39,6 +40,7 @@ pub data Sample {
   records: List<Record>,  // In the order that they were drawn, which is random.
   total: Total,           // How many records the source holds.
   spent: Budget,
+  header: List<u8>? = none,  // The header's bytes, if the source has one and its end was read.
 }
 
 pub type Outcome =
@@ -156,8 +158,9 @@ fn ask<E>(range: Range, read_range: fn(Range) -> List<u8> fails E) -> List<u8> f
 pub type Sampler {
   pub readonly source: Source,
   pub readonly plan: Plan,
+  layout: Layout,
   rng: random.Rng,
-  probe: Probe,
+  probe: Probe,  // Its offsets, and those in `drawn`, are counted from the first row.
   drawn: Drawn = Drawn.new(),
   estimator: Estimator = Estimator.new(),
   pub readonly spent: Budget = Budget { reads: 0, bytes: 0 },
@@ -199,9 +202,16 @@ pub fn Sampler.new(take source: Source, plan: Plan) -> Sampler fails BadDelimite
   }
 
   sources.check_delimiter(source.delimiter)
+  layout = Layout.new(source)
+  (probe, rng) = first_probe(layout.rows, plan)
+  Sampler { source, plan, layout, rng, probe }
+}
+
+// The seed's offsets depend on the size of the rows, so they start again once a header is cut off.
+fn first_probe(rows: Source, plan: Plan) -> (Probe, random.Rng) {
   var rng = random.new(plan.seed)
-  probe = random_probe(source, plan.reach, edit rng)
-  Sampler { source, plan, rng, probe }
+  probe = random_probe(rows, plan.reach, edit rng)
+  (probe, rng)
 }
 
 fn random_probe(source: Source, reach: Size, edit rng: random.Rng) -> Probe {
@@ -227,7 +237,12 @@ pub fn Sampler.next_range(self) -> Range? {
   }
 
   if @is_complete() or @spent.reads == @plan.budget.reads { return none }
-  range = @probe.next_range(@source)
+  range = if @layout.wants_header() {
+    @layout.header_range(@plan.reach)
+  } else {
+    @layout.real_range(@probe.next_range(@layout.rows))
+  }
+
   if range.size <= @plan.budget.bytes - @spent.bytes { range } else { none }
 }
 
@@ -271,32 +286,38 @@ pub fn Sampler.supply(edit self, bytes: [u8]) fails WrongSize {
 
   @spent.reads += 1
   @spent.bytes += bytes.size
+  if @layout.wants_header() {
+    @too_short = @layout.extend(bytes)
+    (@probe, @rng) = first_probe(@layout.rows, @plan)
+    return
+  }
+
   is_first_read = @probe.window.bytes.is_empty()
   @probe.extend(bytes)
   if is_first_read {
-    share = @probe.share(@source)
+    share = @probe.share(@layout.rows)
     prove every contents: [u8] {
-      if @probe.window.shows(@source, contents) {
-        (share is not none) == is_near_start(contents, @source, @plan.reach, @probe.offset)
+      if @probe.window.shows(@layout.rows, contents) {
+        (share is not none) == is_near_start(contents, @layout.rows, @plan.reach, @probe.offset)
       }
     } by {
-      probes.has_share_near_start(@probe, @source, @plan.reach, contents)
+      probes.has_share_near_start(@probe, @layout.rows, @plan.reach, contents)
     }
 
     @estimator.add(share)
   }
 
   // An offset seldom hits a short record, so its neighbors are checked too.
-  if @too_short is none { @too_short = @probe.window.first_short_record(@source) }
+  if @too_short is none { @too_short = @layout.first_short_row(@probe.window) }
 
-  verdict = @probe.verdict(@source)
+  verdict = @probe.verdict(@layout.rows)
   prove every contents: [u8] {
-    if @probe.window.shows(@source, contents)
-        and keeps_promise(contents, @source, 0, @source.size) {
-      is_as_chosen(contents, @source, @probe.offset, verdict)
+    if @probe.window.shows(@layout.rows, contents)
+        and keeps_promise(contents, @layout.rows, 0, @layout.rows.size) {
+      is_as_chosen(contents, @layout.rows, @probe.offset, verdict)
     }
   } by {
-    probes.verdict_is_as_chosen(@probe, @source, contents)
+    probes.verdict_is_as_chosen(@probe, @layout.rows, contents)
   }
 
   match verdict {
@@ -305,17 +326,17 @@ pub fn Sampler.supply(edit self, bytes: [u8]) fails WrongSize {
     :accepted(record) => {
       // The record is in view, so it would have been found above if it were short.
       prove every contents: [u8] {
-        if @probe.window.shows(@source, contents) and @too_short is none {
-          record.bytes.size >= @source.min_length
+        if @probe.window.shows(@layout.rows, contents) and @too_short is none {
+          record.bytes.size >= @layout.rows.min_length
         }
       }
 
-      @drawn.add(@source, record)
+      @drawn.add(@layout.rows, record)
     }
     :rejected => {}
   }
 
-  @probe = random_probe(@source, @plan.reach, edit @rng)
+  @probe = random_probe(@layout.rows, @plan.reach, edit @rng)
   @tries = proof_only(@tries + 1)
 }
 
@@ -359,8 +380,9 @@ pub fn Sampler.finish(take self) -> Outcome {
   }
 
   is_complete = @is_complete()
-  total = @estimator.total(@source, @drawn)
-  sample = Sample { records: @drawn.into_records(), total, spent: @spent }
+  total = @estimator.total(@layout.rows, @drawn)
+  records = @layout.real_records(@drawn.into_records())
+  sample = Sample { records, total, spent: @spent, header: @layout.header }
   outcome_of(sample, @too_short, is_complete)
 }
 
@@ -370,7 +392,8 @@ fn outcome_of(take sample: Sample, too_short: Record?, is_complete: Bool) -> Out
 }
 
 fn Sampler.is_complete(self) -> Bool {
-  @drawn.records.size == @plan.count or @drawn.is_all_of(@source)
+  not @layout.wants_header()
+    and (@drawn.records.size == @plan.count or @drawn.is_all_of(@layout.rows))
 }
 
 // The claims above are written in these terms.

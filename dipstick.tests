@@ -368,3 +368,62 @@ test "a bad delimiter is refused before anything is read" {
     offline,
   ) fails BadDelimiter.overlaps_itself
 }
+
+test "after a header, the draw is that of the rows alone, with what's left of the budget" (
+  pieces: List<Piece>,
+  kind: Delimiter,
+  min_length: Small,
+  count: Small,
+  reach: Small,
+  limits: (u8, u8)?,
+  seed: Int,
+) {
+  delimiter = kind.spelling.bytes
+  contents = model.assemble(pieces, delimiter)
+  scanned = model.scan(contents, delimiter)
+  header = scanned.first() else return
+  start = scanned.get(1)?.offset else contents.size
+  front = model.header_ranges(contents.size, start, max(reach, min_length + delimiter.size))
+  front_size = front.sum(range => range.size)
+
+  left = limits.map(((reads, bytes)) => Budget { reads, bytes }) else ample
+  plan = Plan { count, budget: left, seed, reach }
+  var expected_ranges = copy front
+  alone = draw(Source { size: contents.size - start, delimiter, min_length }, plan, range => {
+    expected_ranges.push(Range { ..range, offset: start + range.offset })
+    bytes_in(contents[start..], range)
+  })
+
+  budget = Budget { reads: left.reads + front.size, bytes: left.bytes + front_size }
+  source = Source { size: contents.size, delimiter, min_length, has_header: true }
+  var ranges = List<Range>()
+  outcome = draw(source, Plan { ..plan, budget }, range => {
+    ranges.push(range)
+    bytes_in(contents, range)
+  })
+
+  expect ranges == expected_ranges
+  sample = Sample {
+    records: any_sample(alone).records.map(row => Record { ..row, offset: start + row.offset }),
+    total: any_sample(alone).total,
+    spent: Budget { reads: ranges.size, bytes: ranges.sum(range => range.size) },
+    header: header.bytes,
+  }
+
+  // A short row in the header's ranges is the one thing that the rows alone might not have shown.
+  beside_header = scanned[1..].first_where(row => {
+    row.bytes.size < min_length
+      and min(contents.size, row.offset + row.bytes.size + delimiter.size) <= front_size
+  })
+
+  if beside_header is some(row) {
+    expect outcome == :biased(sample, row)
+  } else {
+    match alone {
+      :uniform(_) => expect outcome == :uniform(sample)
+      :partial(_) => expect outcome == :partial(sample)
+      :biased(_, row) =>
+        expect outcome == :biased(sample, Record { ..row, offset: start + row.offset })
+    }
+  }
+}

@@ -42,13 +42,16 @@ pub fn Layout.extend(edit self, bytes: [u8]) -> Record? {
 
 // Returns the first short row in a window on the rows, at its real offset.
 pub fn Layout.first_short_row(self, window: Window) -> Record? {
-  @real_record(try window.first_short_record(@rows))
+  var row = try window.first_short_record(@rows)
+  row.offset += @rows_start
+  row
 }
 
 pub fn Layout.real_range(self, range: Range) -> Range {
   Range { ..range, offset: @rows_start + range.offset }
 }
 
-pub fn Layout.real_record(self, take record: Record) -> Record {
-  Record { offset: @rows_start + record.offset, bytes: take record.bytes }
+pub fn Layout.real_records(self, take records: List<Record>) -> List<Record> {
+  for edit record in records { record.offset += @rows_start }
+  records
 }

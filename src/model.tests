@@ -1,7 +1,7 @@
 // A plain version for tests to compare with, which scans the whole source from its first byte.
 
 import random
-import ./source { Record, Source }
+import ./source { Range, Record, Source }
 
 pub fn scan(contents: [u8], delimiter: [u8]) -> List<Record> {
   var records = List<Record>(), offset = 0
@@ -25,6 +25,18 @@ pub fn sample(contents: [u8], source: Source, count: Size, seed: Int) -> List<Re
   }
 
   drawn
+}
+
+// The ranges that read a header, if the rows begin at `rows_start`.
+pub fn header_ranges(size: Size, rows_start: Size, first_size: Size) -> List<Range> {
+  var ranges = List<Range>(), offset = 0
+  while offset < rows_start {
+    end = min(size, max(first_size, 2 * offset))
+    ranges.push(Range { offset, size: end - offset })
+    offset = end
+  }
+
+  ranges
 }
 
 pub table Delimiter | spelling: Str {

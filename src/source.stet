@@ -4,7 +4,7 @@
 pub data Source {
   size: Size,
   delimiter: List<u8>,
-  min_length: Size,  // The caller's promise that no record has fewer bytes than this.
+  min_length: Size,          // The caller's promise that no record has fewer bytes than this.
   has_header: Bool = false,  // Whether the first record is kept apart from the others, the rows.
 }
 

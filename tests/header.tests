@@ -1,0 +1,168 @@
+// Sources that have a header.
+
+import dipstick { Budget, Outcome, Plan, Range, Record, Sample, Sampler, Source, WrongSize }
+import ./helpers { ample, any_sample, bytes_in, digits, digits_with_short_line, four_digit_lines }
+import ./helpers { fruit, lines, plan_for }
+
+const ids = "id\n{digits}"
+const long_header = "h".repeat(1000)
+
+data Run { outcome: Outcome, ranges: List<Range> }
+
+fn headed(contents: [u8], min_length: Size = 9) -> Source {
+  Source { ..lines(contents, min_length), has_header: true }
+}
+
+fn run(contents: [u8], source: Source, plan: Plan) -> Run {
+  var ranges = List<Range>()
+  outcome = dipstick.draw(source, plan, range => {
+    ranges.push(range)
+    bytes_in(contents, range)
+  })
+
+  Run { outcome, ranges }
+}
+
+fn ranges_at(offsets: [Size], size: Size) -> List<Range> {
+  offsets.map(offset => Range { offset, size })
+}
+
+fn row(offset: Size, text: Str) -> Record { Record { offset, bytes: text.bytes } }
+
+fn four_ids() -> Sample {
+  Sample {
+    records: [
+      row(7023, "000000702"),
+      row(5203, "000000520"),
+      row(5743, "000000574"),
+      row(3913, "000000391"),
+    ],
+    total: :about(1000),
+    spent: Budget { reads: 5, bytes: 2308 },
+    header: "id".bytes,
+  }
+}
+
+fn without_header(reads: Size, bytes: Size) -> Outcome {
+  :partial(Sample { records: [], total: :unknown, spent: Budget { reads, bytes }, header: none })
+}
+
+test "the header is read first, and isn't held to the minimum" {
+  Run { outcome, ranges } = run(ids, headed(ids), plan_for(4))
+  expect ranges == ranges_at([0], 256) + ranges_at([6775, 4950, 5487, 3659], 513)
+  expect outcome == :uniform(four_ids())
+}
+
+test "there's no header unless the source is said to have one" {
+  expect run(digits, lines(digits, 9), plan_for(4)).outcome == :uniform(four_digit_lines())
+  expect four_digit_lines().header is none
+}
+
+test "a row with the header's bytes is drawn, and the header isn't" {
+  contents = "fig\n{fruit}"
+  Run { outcome, ranges } = run(contents, headed(contents, 3), plan_for(20))
+  expect ranges == ranges_at([0], 55) + ranges_at(List.filled(38, 4), 51)
+
+  :uniform(sample) = outcome else panic("the sample isn't uniform")
+  expect sample.header == "fig".bytes and sample.total == :exactly(8)
+  expect sample.records == [
+    row(31, "plum"),
+    row(8, "banana"),
+    row(4, "fig"),
+    row(20, "watermelon"),
+    row(49, "cherry"),
+    row(36, "apricot"),
+    row(15, "kiwi"),
+    row(44, "date"),
+  ]
+}
+
+test "the header's delimiter may be split between two ranges" {
+  contents = "{long_header[..255]}\n{digits}".replace("\n", "\r\n")
+  source = Source { ..headed(contents), delimiter: "\r\n".bytes }
+  Run { outcome, ranges } = run(contents, source, plan_for(2))
+  expect ranges == ranges_at([0, 256], 256) + ranges_at([7732, 5724], 514)
+
+  :uniform(sample) = outcome else panic("the sample isn't uniform")
+  expect sample.header == long_header[..255].bytes
+  expect sample.records == [row(7990, "000000703"), row(5977, "000000520")]
+}
+
+test "a long header is read in doubling ranges, even for a count of 0" {
+  contents = "{long_header}\n{digits}"
+  Run { outcome, ranges } = run(contents, headed(contents), plan_for(0))
+  expect ranges == ranges_at([0, 256], 256) + ranges_at([512], 512)
+
+  spent = Budget { reads: 3, bytes: 1024 }
+  expect outcome
+    == :uniform(Sample { records: [], total: :unknown, spent, header: long_header.bytes })
+}
+
+test "a source that's all header has exactly no rows" {
+  (contents, header) = each(("id", "id"), ("id\n", "id"), ("\n", ""))
+  spent = Budget { reads: 1, bytes: contents.size }
+  expect run(contents, headed(contents), plan_for(4)).outcome
+    == :uniform(Sample { records: [], total: :exactly(0), spent, header: header.bytes })
+}
+
+test "an empty source has no header, and takes no read" {
+  spent = Budget { reads: 0, bytes: 0 }
+  expect run("", headed(""), plan_for(4)).outcome
+    == :uniform(Sample { records: [], total: :exactly(0), spent, header: none })
+}
+
+test "a short row is named by its real offset" {
+  contents = "id\n{digits_with_short_line}"
+  outcome = run(contents, headed(contents), plan_for(2)).outcome
+  :biased(sample, too_short) = outcome else panic("the sample isn't biased")
+  expect too_short == row(5213, "abcd") and sample.header == "id".bytes
+  expect sample.records == four_ids().records[..2]
+}
+
+test "a short row that's only seen beside the header still withdraws uniformity" {
+  rows = "abcd\nabcd\n{digits[10..]}"
+  contents = "id\n{rows}"
+  count = each(0, 4)
+  expect run(rows, lines(rows, 9), plan_for(count)).outcome is :uniform(_)
+
+  outcome = run(contents, headed(contents), plan_for(count)).outcome
+  :biased(sample, too_short) = outcome else panic("the sample isn't biased")
+  expect too_short == row(3, "abcd") and sample.header == "id".bytes
+  expect sample.records == four_ids().records[..count]
+}
+
+test "the budget isn't exceeded for the sake of the header" {
+  contents = "{long_header}\n{digits}"
+  (budget, reads, bytes) = each(
+    (Budget { ..ample, reads: 2 }, 2, 512),
+    (Budget { ..ample, bytes: 1023 }, 2, 512),
+    (Budget { ..ample, bytes: 255 }, 0, 0),
+  )
+
+  plan = Plan { ..plan_for(each(0, 4)), budget }
+  expect run(contents, headed(contents), plan).outcome == without_header(reads, bytes)
+}
+
+test "a partial sample has the header, and its rows get only what that left of the budget" {
+  budget = each(Budget { ..ample, reads: 4 }, Budget { ..ample, bytes: 2307 })
+  expect run(ids, headed(ids), Plan { ..plan_for(4), budget }).outcome == :partial(Sample {
+    ..four_ids(),
+    records: four_ids().records[..3],
+    spent: Budget { reads: 4, bytes: 1795 },
+  })
+}
+
+test "a sampler that's finished before the header's end has no header" {
+  contents = "{long_header}\n{digits}"
+  var sampler = Sampler.new(headed(contents), plan_for(each(0, 4)))
+  expect (copy sampler).finish() == without_header(0, 0)
+  expect sampler.supply("id\n") fails WrongSize { asked: Range { offset: 0, size: 256 }, .. }
+
+  sampler.supply(contents[..256])
+  expect (copy sampler).finish() == without_header(1, 256)
+
+  sampler.supply(contents[256..512])
+  sampler.supply(contents[512..1024])
+  expect sampler.source == headed(contents)
+  expect any_sample(sampler.finish()).header == long_header.bytes
+}
