@@ -335,6 +335,7 @@ test "replies that contradict each other cause no panic or overspending" (
   pieces: List<Piece>,
   kind: Delimiter,
   size: Size,
+  has_header: Bool,
   min_length: Small,
   reach: Small,
   seed: Int,
@@ -343,7 +344,7 @@ test "replies that contradict each other cause no panic or overspending" (
   noise = model.assemble(pieces + [:word], delimiter)
   plan = Plan { count: 20, budget: Budget { reads: 100, bytes: 5000 }, seed, reach }
   var spent = Budget { reads: 0, bytes: 0 }
-  _ = draw(Source { size, delimiter, min_length }, plan, range => {
+  _ = draw(Source { size, delimiter, min_length, has_header }, plan, range => {
     spent.reads += 1
     spent.bytes += range.size
     List.filled_by(range.size, at => noise[(spent.bytes + at) % noise.size])

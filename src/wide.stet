@@ -35,6 +35,8 @@ pub type WideSampler {
   pub readonly source: Source,
   pub readonly plan: Plan,
   pub readonly width: Size,
+  layout: Layout,                   // Probes and turns count their offsets from the first row.
+  header_request: Request? = none,  // While this is out, nothing else is.
   rng: random.Rng,
   next_probe: Probe,
   next_turn: Int = 0,
@@ -76,9 +78,9 @@ pub fn WideSampler.new(take source: Source, plan: Plan, width: Size) -> WideSamp
   sources.check_delimiter(source.delimiter)
   if width == 0 { fail ZeroWidth {} }
 
-  var rng = random.new(plan.seed)
-  next_probe = random_probe(source, plan.reach, edit rng)
-  WideSampler { source, plan, width, rng, next_probe, turns: Turns.new(plan.count) }
+  layout = Layout.new(source)
+  (next_probe, rng) = first_probe(layout.rows, plan)
+  WideSampler { source, plan, width, layout, rng, next_probe, turns: Turns.new(plan.count) }
 }
 
 // Hands out a range and charges it to the budget, or says why there's none.
@@ -106,7 +108,8 @@ pub fn WideSampler.next_step(edit self) -> Step {
     if (old self).agrees_with(contents) { @agrees_with(contents) }
   }
 
-  if @turns.is_complete(@source) { return :done }
+  if @layout.wants_header() { return @next_header_step() }
+  if @turns.is_complete(@layout.rows) { return :done }
   id = @spent.reads
   if @out.size < @width and @next_pending() is some(pending) {
     request = Request { id, range: pending.range }
@@ -115,6 +118,15 @@ pub fn WideSampler.next_step(edit self) -> Step {
   }
 
   if @out.is_empty() { :done } else { :wait }
+}
+
+// No offset can be tried until the header's end is known, so its ranges go out one at a time.
+fn WideSampler.next_header_step(edit self) -> Step {
+  if @header_request is not none { return :wait }
+  request = Request { id: @spent.reads, range: @layout.header_range(@plan.reach) }
+  if not @charge(request.range) { return :done }
+  @header_request = request
+  :read(request)
 }
 
 // Picks the earliest offset that needs a range, since the records of later ones have to wait for
@@ -142,16 +154,16 @@ fn WideSampler.next_pending(edit self) -> Pending? {
   }
 
   if @half_read.first() is some(first) {
-    range = first.value.probe.next_range(@source)
+    range = @layout.real_range(first.value.probe.next_range(@layout.rows))
     if not @charge(range) { return none }
     entry = @half_read.pop_first() else panic("it was just there")
     return Pending { range, turn: entry.key, probe: take entry.value.probe }
   }
 
-  if @has_run_out or @turns.shows_enough(@source) { return none }
-  range = @next_probe.next_range(@source)
+  if @has_run_out or @turns.shows_enough(@layout.rows) { return none }
+  range = @layout.real_range(@next_probe.next_range(@layout.rows))
   if not @charge(range) { return none }
-  probe = replace(edit @next_probe, random_probe(@source, @plan.reach, edit @rng))
+  probe = replace(edit @next_probe, random_probe(@layout.rows, @plan.reach, edit @rng))
   @next_turn += 1
   Pending { range, turn: @next_turn - 1, probe }
 }
@@ -198,33 +210,45 @@ pub fn WideSampler.supply(edit self, request: Request, bytes: [u8]) fails NotOut
     }
   }
 
-  if @out.get(request.id)?.range != request.range { fail NotOut { request } }
+  is_for_header = @header_request == request
+  if not is_for_header and @out.get(request.id)?.range != request.range { fail NotOut { request } }
   if bytes.size != request.range.size {
     fail WrongSize { asked: request.range, supplied: bytes.size }
+  }
+
+  if is_for_header {
+    @header_request = none
+    @too_short = @layout.extend(bytes)
+    (@next_probe, @rng) = first_probe(@layout.rows, @plan)
+    return
   }
 
   var pending = @out.swap_remove(request.id) else panic("it was just there")
   is_first_read = pending.probe.window.bytes.is_empty()
   pending.probe.extend(bytes)
   Pending { turn, probe, .. } = take pending
-  if @too_short is none { @too_short = probe.window.first_short_record(@source) }
+  if @too_short is none { @too_short = @layout.first_short_row(probe.window) }
   prove every contents: [u8] {
     if (old self).agrees_with(contents) and appears_at(contents, bytes, request.range.offset) {
-      probe.window.shows(@source, contents)
+      probe.window.shows(@layout.rows, contents)
     }
   }
 
-  verdict = probe.verdict(@source)
+  verdict = probe.verdict(@layout.rows)
   if is_first_read {
-    glimpse = Glimpse { share: probe.share(@source), start: probe.accepted_start(@source) }
+    glimpse = Glimpse {
+      share: probe.share(@layout.rows),
+      start: probe.accepted_start(@layout.rows),
+    }
+
     prove every contents: [u8] {
-      if probe.window.shows(@source, contents) {
-        glimpse.is_true(contents, @source, @plan.reach, probe.offset)
+      if probe.window.shows(@layout.rows, contents) {
+        glimpse.is_true(contents, @layout.rows, @plan.reach, probe.offset)
       }
     } by {
-      probes.has_share_near_start(probe, @source, @plan.reach, contents)
-      if keeps_promise(contents, @source, 0, @source.size) {
-        probes.verdict_is_as_chosen(probe, @source, contents)
+      probes.has_share_near_start(probe, @layout.rows, @plan.reach, contents)
+      if keeps_promise(contents, @layout.rows, 0, @layout.rows.size) {
+        probes.verdict_is_as_chosen(probe, @layout.rows, contents)
       }
     }
 
@@ -236,17 +260,17 @@ pub fn WideSampler.supply(edit self, request: Request, bytes: [u8]) fails NotOut
     :accepted(record) => {
       // The record is in view, so it would have been found above if it were short.
       prove every contents: [u8] {
-        if probe.window.shows(@source, contents) and @too_short is none {
-          record.bytes.size >= @source.min_length
+        if probe.window.shows(@layout.rows, contents) and @too_short is none {
+          record.bytes.size >= @layout.rows.min_length
         }
       }
 
-      @turns.add_record(@source, record)
+      @turns.add_record(@layout.rows, record)
     }
     :rejected => {}
   }
 
-  @turns.settle(@source)
+  @turns.settle(@layout.rows)
 }
 
 // Returns what has been drawn. You can call it at any time, even with ranges out.
@@ -264,9 +288,10 @@ pub fn WideSampler.finish(take self) -> Outcome {
     coverage.only_all_records_fill_source(contents, old @source, old @turns.drawn.records)
   }
 
-  is_complete = @turns.is_complete(@source)
-  total = @turns.total(@source)
-  sample = Sample { records: @turns.into_records(), total, spent: @spent }
+  is_complete = not @layout.wants_header() and @turns.is_complete(@layout.rows)
+  total = @turns.total(@layout.rows)
+  records = @layout.real_records(@turns.into_records())
+  sample = Sample { records, total, spent: @spent, header: @layout.header }
   outcome_of(sample, @too_short, is_complete)
 }
 

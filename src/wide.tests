@@ -8,6 +8,7 @@ type Tiny = Int where 0 <= it <= 8
 data Setup {
   pieces: List<Piece>,
   kind: Delimiter,
+  has_header: Bool,
   min_length: Tiny,
   count: Tiny,
   reach: Tiny,
@@ -21,8 +22,19 @@ const no_limit = Budget { reads: 1 << 56, bytes: 1 << 56 }
 fn Setup.contents(self) -> List<u8> { model.assemble(@pieces, @kind.spelling.bytes) }
 
 fn Setup.source(self) -> Source {
-  Source { size: @contents().size, delimiter: @kind.spelling.bytes, min_length: @min_length }
+  Source {
+    size: @contents().size,
+    delimiter: @kind.spelling.bytes,
+    min_length: @min_length,
+    has_header: @has_header,
+  }
 }
+
+fn Setup.rows(self) -> List<Record> {
+  model.scan(@contents(), @kind.spelling).filter(record => record.offset > 0 or not @has_header)
+}
+
+fn Setup.rows_start(self) -> Size { @rows().first()?.offset else @contents().size }
 
 fn Setup.plan(self) -> Plan {
   budget = Budget {
@@ -84,8 +96,9 @@ test "in any order, a draw has the first of its seed's records, and all if it's 
 
   _ = run(setup, 1 + extra_width, order, (_, event, sampler) => {
     outcome = (copy sampler).finish()
-    Sample { records, total, .. } = outcome.sample()
-    is_complete = records.size == full.records.size
+    Sample { records, total, header, .. } = outcome.sample()
+    is_complete = records.size == full.records.size and header == full.header
+    expect header == full.header or (header is none and records == [] and total == :unknown)
     expect records == full.records[..records.size]
     if is_complete { expect total == full.total }
     if outcome is not :biased(_, _) { expect (outcome is :uniform(_)) == is_complete }
@@ -138,13 +151,15 @@ test "the first short record in the bytes read around any offset is reported" (
 ) {
   contents = setup.contents()
   gap = setup.kind.spelling.size
-  short =
-    model.scan(contents, setup.kind.spelling).filter(record => record.bytes.size < setup.min_length)
+  start = setup.rows_start()
+  short = setup.rows().filter(record => record.bytes.size < setup.min_length)
   var noticed: Record? = none
   _ = run(setup, 1 + extra_width, order, (before, event, sampler) => {
     if event is :answered(request) and noticed is none {
+      is_for_header = request.range.offset < start
+      from = if is_for_header { 0 } else { start + before.out[request.id].probe.window.start }
       noticed = short.first_where(record => {
-        before.out[request.id].probe.window.start <= max(0, record.offset - gap)
+        from <= max(start, record.offset - gap)
           and min(contents.size, record.offset + record.bytes.size + gap)
             <= request.range.offset + request.range.size
       })
@@ -162,9 +177,11 @@ test "new offsets fill the width until there are enough records or a range hasn'
 ) {
   contents = setup.contents()
   gap = setup.kind.spelling.size
-  scanned = model.scan(contents, setup.kind.spelling)
+  start = setup.rows_start()
+  scanned = setup.rows()
   var shown = Set<Size>(), whole = Set<Size>(), out = 0, was_refused = false
   _ = run(setup, 1 + extra_width, order, (before, event, sampler) => {
+    if before.layout.wants_header() { return }
     is_enough = shown.size >= setup.count or whole.size == scanned.size
     match event {
       :took(:read(_)) => {
@@ -176,7 +193,7 @@ test "new offsets fill the width until there are enough records or a range hasn'
         was_refused = true
       }
       :answered(request) => {
-        offset = before.out[request.id].probe.offset
+        offset = start + before.out[request.id].probe.offset
         hit = scanned.first_where(record => {
           0 <= offset - record.offset < min(setup.min_length, record.bytes.size) + gap
         })
@@ -190,6 +207,41 @@ test "new offsets fill the width until there are enough records or a range hasn'
         out -= 1
       }
     }
+  })
+}
+
+test "a header's ranges go out first and one at a time, and it's given once they show its end" (
+  drawn_setup: Setup,
+  extra_width: Tiny,
+  order: Int,
+) {
+  setup = Setup { ..drawn_setup, has_header: true }
+  source = setup.source()
+  start = setup.rows_start()
+  expected = model.header_ranges(source.size, start, max(setup.reach, source.min_span()))
+  header = model.scan(setup.contents(), source.delimiter).first().map(record => record.bytes)
+  var taken = 0, answered = 0
+  _ = run(setup, 1 + extra_width, order, (_, event, sampler) => {
+    if answered < expected.size {
+      match event {
+        :took(:read(request)) => {
+          expect taken == answered and request.range == expected[taken]
+          taken += 1
+        }
+        :took(:wait) => expect taken > answered
+        :took(:done) => {
+          Budget { reads, bytes } = setup.plan().budget
+          expect taken == answered
+          expect taken == reads or expected[..taken + 1].sum(range => range.size) > bytes
+        }
+        :answered(_) => answered += 1
+      }
+    } else if event is :took(:read(request)) {
+      expect request.range.offset >= start
+    }
+
+    expect (copy sampler).finish().sample().header
+      == if answered == expected.size { header } else { none }
   })
 }
 

@@ -1,8 +1,9 @@
 // Sources that have a header.
 
-import dipstick { Budget, Outcome, Plan, Range, Record, Sample, Sampler, Source, WrongSize }
-import ./helpers { ample, any_sample, bytes_in, digits, digits_with_short_line, four_digit_lines }
-import ./helpers { fruit, lines, plan_for }
+import dipstick { Budget, NotOut, Outcome, Plan, Range, Record, Request, Sample, Sampler, Source }
+import dipstick { WideSampler, WrongSize }
+import ./helpers { ample, answer, any_sample, bytes_in, digits, digits_with_short_line }
+import ./helpers { four_digit_lines, fruit, lines, plan_for, take_ranges }
 
 const ids = "id\n{digits}"
 const long_header = "h".repeat(1000)
@@ -13,6 +14,7 @@ fn headed(contents: [u8], min_length: Size = 9) -> Source {
   Source { ..lines(contents, min_length), has_header: true }
 }
 
+// Draws one range at a time, which batches of width 1 have to match.
 fn run(contents: [u8], source: Source, plan: Plan) -> Run {
   var ranges = List<Range>()
   outcome = dipstick.draw(source, plan, range => {
@@ -20,6 +22,13 @@ fn run(contents: [u8], source: Source, plan: Plan) -> Run {
     bytes_in(contents, range)
   })
 
+  var batched = List<Range>()
+  batched_outcome = dipstick.draw_in_batches(source, plan, 1, batch => {
+    batched.extend(batch)
+    batch.map(range => bytes_in(contents, range))
+  })
+
+  expect batched_outcome == outcome and batched == ranges
   Run { outcome, ranges }
 }
 
@@ -165,4 +174,53 @@ test "a sampler that's finished before the header's end has no header" {
   sampler.supply(contents[512..1024])
   expect sampler.source == headed(contents)
   expect any_sample(sampler.finish()).header == long_header.bytes
+}
+
+test "the header has a batch to itself" {
+  var batches = List<List<Range>>()
+  outcome = dipstick.draw_in_batches(headed(ids), plan_for(4), 4, ranges => {
+    batches.push(ranges)
+    ranges.map(range => bytes_in(ids, range))
+  })
+
+  expect batches == [ranges_at([0], 256), ranges_at([6775, 4950, 5487, 3659], 513)]
+  expect outcome == :uniform(four_ids())
+}
+
+test "a caller's own loop waits for the header, and has none if it doesn't answer" {
+  var sampler = WideSampler.new(headed(ids), plan_for(each(0, 4)), 4)
+  expect take_ranges(edit sampler).map(request => request.range) == ranges_at([0], 256)
+  expect sampler.next_step() == :wait
+  expect sampler.finish() == without_header(1, 256)
+}
+
+test "a caller's own loop is done once the header's next range doesn't fit the budget" {
+  contents = "{long_header}\n{digits}"
+  plan = Plan { ..plan_for(4), budget: Budget { ..ample, bytes: 1023 } }
+  var sampler = WideSampler.new(headed(contents), plan, 4)
+  for offset in [0, 256] {
+    requests = take_ranges(edit sampler)
+    expect requests.map(request => request.range) == [Range { offset, size: 256 }]
+    answer(edit sampler, contents, requests)
+  }
+
+  expect sampler.next_step() == :done and sampler.finish() == without_header(2, 512)
+}
+
+test "a header's range takes one reply of the right size, like any other" {
+  var sampler = WideSampler.new(headed(ids), plan_for(4), 4)
+  :read(first) = sampler.next_step() else panic("no range was offered")
+  expect sampler.supply(first, ids[..255]) fails WrongSize { supplied: 255, .. }
+  expect sampler.supply(Request { ..first, id: 1 }, ids[..256]) fails NotOut { .. }
+  sampler.supply(first, ids[..256])
+
+  requests = take_ranges(edit sampler)
+  expect sampler.supply(first, ids[..256]) fails NotOut { .. }
+  expect sampler.supply(requests[0], "") fails WrongSize {
+    asked: Range { offset: 6775, size: 513 },
+    ..,
+  }
+
+  answer(edit sampler, ids, requests.reversed())
+  expect sampler.next_step() == :done and sampler.finish() == :uniform(four_ids())
 }

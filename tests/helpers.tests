@@ -1,6 +1,6 @@
-// Sources and shorthands for the tests of draws that have many ranges out.
+// Sources and shorthands for the tests in this folder.
 
-import dipstick { Budget, Outcome, Plan, Range, Record, Sample, Source }
+import dipstick { Budget, Outcome, Plan, Range, Record, Request, Sample, Source, WideSampler }
 
 pub const ample = Budget { reads: 10_000_000, bytes: 10_000_000_000 }
 
@@ -17,6 +17,16 @@ pub fn plan_for(count: Size) -> Plan { Plan { count, budget: ample, seed: 1 } }
 
 pub fn bytes_in(contents: [u8], range: Range) -> List<u8> {
   contents[range.offset..range.offset + range.size]
+}
+
+pub fn take_ranges(edit sampler: WideSampler) -> List<Request> {
+  var requests = List<Request>()
+  while sampler.next_step() is :read(request) { requests.push(request) }
+  requests
+}
+
+pub fn answer(edit sampler: WideSampler, contents: [u8], requests: [Request]) {
+  for request in requests { sampler.supply(request, bytes_in(contents, request.range)) }
 }
 
 pub fn digit_lines(numbers: [Int]) -> List<Record> {
