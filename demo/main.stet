@@ -8,6 +8,7 @@ import io
 data Options {
   file: cli.File,
   count: Size = 10,  // how many lines to print
+  header: Bool = false,  // print the first line first, and draw only from the others
   min_length: Size = 0,  // no line has fewer bytes than this, and a higher one saves reads
   max_reads: Size = 1_000_000,  // the most ranges to read
   max_bytes: Size = 1_000_000_000,  // the most bytes to read
@@ -37,6 +38,7 @@ fn draw_lines(options: Options, seed: Int) -> Outcome {
     size: checked_size(file),
     delimiter: "\n".bytes,
     min_length: options.min_length,
+    has_header: options.header,
   }
 
   plan = Plan {
@@ -50,9 +52,12 @@ fn draw_lines(options: Options, seed: Int) -> Outcome {
   }))
 }
 
+fn output_line(offset: Size, bytes: [u8]) -> List<u8> { concat(["{offset}\t", bytes, "\n"]) }
+
 fn print_sample(sample: Sample, seed: Int) {
   io.with_stdout(add => {
-    for record in sample.records { add(concat(["{record.offset}\t", record.bytes, "\n"])) }
+    if sample.header is some(header) { add(output_line(0, header)) }
+    for record in sample.records { add(output_line(record.offset, record.bytes)) }
   })
 
   Budget { reads, bytes } = sample.spent

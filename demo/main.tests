@@ -64,3 +64,31 @@ test "the seed that it names carries on any run, given more budget" (reads: u8) 
     expect again.exit_code == 0 and again.stdout.starts_with(first.stdout)
   })
 }
+
+test "with --header, it prints the header first, in the same form as the rows" with scenarios {
+  scenarios.run(main, autostart: false, () => {
+    write_file("ids", "id\n" + List.filled_by(1000, number => "{number.zero_pad(9)}\n").join(""))
+    result = run_command("ids --header -n 4 --min-length 9 --seed 1")
+    expect result.exit_code == 0
+    expect result.stdout
+      == "0\tid\n7023\t000000702\n5203\t000000520\n5743\t000000574\n3913\t000000391\n"
+    expect result.stderr == "lines: 4 of about 1000, reads: 5, bytes: 2308, seed: 1\n"
+  })
+}
+
+test "it prints a header whatever the outcome, if there is one and it was read" with scenarios {
+  (contents, options, printed, exit_code) = each(
+    ("bird\ngull", "-n 0", "0\tbird\n", 0),
+    ("bird\ngull", "--max-reads 1", "0\tbird\n", 1),
+    ("bird\ngull", "--min-length 5", "0\tbird\n5\tgull\n", 1),
+    ("bird\ngull", "--max-reads 0", "", 1),
+    ("\n", "-n 4", "0\t\n", 0),
+    ("", "-n 4", "", 0),
+  )
+
+  scenarios.run(main, autostart: false, () => {
+    write_file("birds", contents)
+    result = run_command("birds --header {options}")
+    expect result.stdout == printed and result.exit_code == exit_code
+  })
+}
