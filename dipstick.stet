@@ -16,7 +16,9 @@ import ./src/drawn { Drawn, offsets_of }
 import ./src/estimate { Estimator }
 import ./src/layout { Layout }
 import ./src/probe as probes { Probe, is_as_chosen }
-import ./src/records { are_all, is_record, keeps_promise }
+import ./src/records { is_record, keeps_promise }
+import ./src/rows { are_all_rows, cut_contents, cut_offsets, cut_source, header_span, is_header }
+import ./src/rows { is_row, rows_keep_promise }
 import ./src/source as sources
 import ./src/turns { Glimpse, Turns }
 
@@ -83,7 +85,16 @@ pub fn draw<E>(source: Source, plan: Plan, read_range: fn(Range) -> List<u8> fai
   claim if succeeds { drawn.are_distinct(sample_in(result).records) }
   claim every contents: [u8] {
     if succeeds and contents.size == source.size and replies_match(contents) {
-      every record in sample_in(result).records { is_record(contents, source.delimiter, record) }
+      every record in sample_in(result).records { is_row(contents, source, record) }
+    }
+  }
+
+  // The header is only missing if the budget didn't reach its end.
+  claim every contents: [u8] {
+    if succeeds and contents.size == source.size and replies_match(contents) {
+      has_right_header(contents, source, result)
+        and lacks_header(source, sample_in(result))
+          == (bytes_received() < header_span(contents, source))
     }
   }
 
@@ -110,7 +121,13 @@ pub fn draw<E>(source: Source, plan: Plan, read_range: fn(Range) -> List<u8> fai
 
   claim every contents: [u8] {
     if succeeds and contents.size == source.size and replies_match(contents) {
-      (sample_in(result).total is :unknown) == says_nothing(contents, source, plan, ask.calls.size)
+      is_unknown_rightly(
+        contents,
+        source,
+        plan,
+        sample_in(result),
+        ask.calls.size - Layout.extend.calls.size,
+      )
     }
   }
 
@@ -133,6 +150,7 @@ pub fn draw<E>(source: Source, plan: Plan, read_range: fn(Range) -> List<u8> fai
     decreases sampler.plan.budget.reads - sampler.spent.reads
     invariant sampler.plan == plan and sampler.source == source
     invariant sampler.spent.reads == ask.calls.size
+    invariant sampler.header_reads == Layout.extend.calls.size
     invariant sampler.spent.bytes == bytes_received() and replies_have_right_sizes()
     invariant every contents: [u8] {
       if contents.size == source.size and replies_match(contents) {
@@ -166,30 +184,39 @@ pub type Sampler {
   pub readonly spent: Budget = Budget { reads: 0, bytes: 0 },
   too_short: Record? = none,
   tries: ProofOnly<Int> = proof_only(0),  // How many offsets have been accepted or rejected.
+  header_reads: ProofOnly<Int> = proof_only(0),
 }
   claim @spent.reads <= @plan.budget.reads and @spent.bytes <= @plan.budget.bytes
-  claim sources.cannot_overlap(@source.delimiter) and @probe.is_waiting(@source, @plan.reach)
+  claim sources.cannot_overlap(@source.delimiter) and @layout.is_for(@source)
+  claim @probe.is_waiting(@layout.rows, @plan.reach)
   claim @probe.window.bytes.size <= @spent.bytes
-  // A probe is only kept for another range if its record is a new one.
-  claim if @probe.has_first_range(@source) {
-    @probe.accepted_start(@source) is some(start) and not @drawn.has(start)
+  // Nothing else is read until the header has been.
+  claim if @layout.wants_header() {
+    @header_reads == @spent.reads and @layout.bytes_read() == @spent.bytes and @too_short is none
+  } else {
+    @layout.rows_start <= @spent.bytes
   }
-  claim if @spent.reads == 0 {
-    @spent.bytes == 0 and @estimator.probes == 0 and not @estimator.has_share
+  // A probe is only kept for another range if its record is a new one.
+  claim if @probe.has_first_range(@layout.rows) {
+    @probe.accepted_start(@layout.rows) is some(start) and not @drawn.has(start)
+  }
+  claim 0 <= @header_reads <= @spent.reads and if @spent.reads == 0 { @spent.bytes == 0 }
+  claim if @spent.reads == @header_reads {
+    @estimator.probes == 0 and not @estimator.has_share
   } else {
     @estimator.probes > 0
   }
   // An offset that isn't rejected has a share.
   claim @estimator.has_share or (@drawn.records.is_empty() and @probe.window.bytes.is_empty())
-  claim @estimator.probes <= @spent.reads
-  claim @estimator.has_share or @estimator.probes == @spent.reads
-  claim @drawn.records.size <= @plan.count and @drawn.is_tallied(@source)
-  claim if @source.size == 0 { @drawn.is_all_of(@source) }
+  claim @estimator.probes <= @spent.reads - @header_reads
+  claim @estimator.has_share or @estimator.probes == @spent.reads - @header_reads
+  claim @drawn.records.size <= @plan.count and @drawn.is_tallied(@layout.rows)
+  claim if @layout.rows.size == 0 { @drawn.is_all_of(@layout.rows) }
   // Each of the seed's offsets is tried in turn, and counts once toward the estimate.
   claim 0 <= @tries <= @spent.reads
   claim @estimator.probes == if @probe.window.bytes.is_empty() { @tries } else { @tries + 1 }
-  claim @probe.offset == nth_roll(@source, @plan.seed, @tries).offset
-  claim identical(@rng, nth_roll(@source, @plan.seed, @tries).rng)
+  claim @probe.offset == nth_roll(@layout.rows, @plan.seed, @tries).offset
+  claim identical(@rng, nth_roll(@layout.rows, @plan.seed, @tries).rng)
   // The first short record that's found is never forgotten or replaced.
   claim every method {
     if old @too_short is not none { @too_short == old @too_short }
@@ -236,6 +263,15 @@ pub fn Sampler.next_range(self) -> Range? {
       }
   }
 
+  // A header is read in the same way, from the source's start.
+  claim if result is some(range) and @layout.wants_header() {
+    range.offset == @read_at_offset()
+      and if range.offset == 0 {
+        range.size
+          == min(max(@plan.reach, @source.min_length + @source.delimiter.size), @source.size)
+      }
+  }
+
   if @is_complete() or @spent.reads == @plan.budget.reads { return none }
   range = if @layout.wants_header() {
     @layout.header_range(@plan.reach)
@@ -258,9 +294,13 @@ pub fn Sampler.supply(edit self, bytes: [u8]) fails WrongSize {
     @read_at_offset() == (old self).read_at_offset() + bytes.size
   }
 
-  // An offset only takes more than one range if that gains the sample a record.
+  // An offset only takes more than one range if that gains the sample a record, or its header.
   claim if succeeds and (old self).read_at_offset() > 0 and @read_at_offset() == 0 {
-    @drawn.records.size == old @drawn.records.size + 1
+    if (old @layout).wants_header() {
+      @layout.header is not none
+    } else {
+      @drawn.records.size == old @drawn.records.size + 1
+    }
   }
 
   claim every contents: [u8] {
@@ -270,8 +310,8 @@ pub fn Sampler.supply(edit self, bytes: [u8]) fails WrongSize {
         and appears_at(contents, bytes, range.offset) {
       @agrees_with(contents)
         and if @too_short is none {
-          keeps_promise(contents, @source, range.offset, range.offset + range.size)
-            and keeps_promise(
+          rows_keep_promise(contents, @source, range.offset, range.offset + range.size)
+            and rows_keep_promise(
               contents,
               @source,
               range.offset - (old self).read_at_offset(),
@@ -289,6 +329,7 @@ pub fn Sampler.supply(edit self, bytes: [u8]) fails WrongSize {
   if @layout.wants_header() {
     @too_short = @layout.extend(bytes)
     (@probe, @rng) = first_probe(@layout.rows, @plan)
+    @header_reads = proof_only(@header_reads + 1)
     return
   }
 
@@ -326,7 +367,9 @@ pub fn Sampler.supply(edit self, bytes: [u8]) fails WrongSize {
     :accepted(record) => {
       // The record is in view, so it would have been found above if it were short.
       prove every contents: [u8] {
-        if @probe.window.shows(@layout.rows, contents) and @too_short is none {
+        if @layout.has_rows_of(contents, @source)
+            and @probe.window.shows(@layout.rows, cut_contents(contents, @source))
+            and @too_short is none {
           record.bytes.size >= @layout.rows.min_length
         }
       }
@@ -346,9 +389,7 @@ pub fn Sampler.finish(take self) -> Outcome {
   claim if result is :biased(_, found) { old @too_short == found } else { old @too_short is none }
   claim every contents: [u8] {
     if (old self).agrees_with(contents) {
-      every record in sample_in(result).records {
-        is_record(contents, old @source.delimiter, record)
-      }
+      every record in sample_in(result).records { is_row(contents, old @source, record) }
         and if result is :biased(_, too_short) {
           is_short_record(contents, old @source, too_short)
         } else {
@@ -359,11 +400,25 @@ pub fn Sampler.finish(take self) -> Outcome {
 
   claim every contents: [u8] {
     if (old self).agrees_with(contents) {
+      has_right_header(contents, old @source, result)
+        and lacks_header(old @source, sample_in(result))
+          == (old @spent.bytes < header_span(contents, old @source))
+    }
+  }
+
+  claim every contents: [u8] {
+    if (old self).agrees_with(contents) {
       has_right_size(contents, old @source, old @plan, result)
         and has_right_total(contents, old @source, sample_in(result))
     }
   } by {
-    coverage.only_all_records_fill_source(contents, old @source, old @drawn.records)
+    if not (old @layout).wants_header() {
+      coverage.only_all_records_fill_source(
+        cut_contents(contents, old @source),
+        old @layout.rows,
+        old @drawn.records,
+      )
+    }
   }
 
   claim every contents: [u8] {
@@ -374,8 +429,13 @@ pub fn Sampler.finish(take self) -> Outcome {
 
   claim every contents: [u8] {
     if (old self).agrees_with(contents) {
-      (sample_in(result).total is :unknown)
-        == says_nothing(contents, old @source, old @plan, old @spent.reads)
+      is_unknown_rightly(
+        contents,
+        old @source,
+        old @plan,
+        sample_in(result),
+        old @spent.reads - old @header_reads,
+      )
     }
   }
 
@@ -404,19 +464,40 @@ pub spec fn sample_in(outcome: Outcome) -> Sample {
   }
 }
 
-// If the promise is true, the records are just those that the seed's first offsets choose.
+// If the rows keep the promise, they're just those that the seed's first offsets would choose from
+// the source without its header.
 pub spec fn is_fair(contents: [u8], source: Source, seed: Int, found: [Record]) -> Bool {
-  if keeps_promise(contents, source, 0, source.size) {
+  rest = cut_contents(contents, source)
+  if keeps_promise(rest, cut_source(contents, source), 0, rest.size) {
     any tries: Int {
-      offsets_of(found) == fair_sample(contents, source, seed, tries)
+      cut_offsets(found, header_span(contents, source))
+        == fair_sample(rest, cut_source(contents, source), seed, tries)
     }
   }
 }
 
-// A uniform sample has `count` records or all that there are, and a partial one has neither.
+// Whether the source has a header, and the sample doesn't.
+pub spec fn lacks_header(source: Source, sample: Sample) -> Bool {
+  source.has_header and source.size > 0 and sample.header is none
+}
+
+// A header is the source's first record, and a sample that lacks it has nothing else either.
+pub spec fn has_right_header(contents: [u8], source: Source, outcome: Outcome) -> Bool {
+  sample = sample_in(outcome)
+  if sample.header is some(bytes) {
+    source.has_header and source.size > 0 and is_header(contents, source, bytes)
+  } else {
+    if lacks_header(source, sample) {
+      outcome is :partial(_) and sample.records.is_empty() and sample.total is :unknown
+    }
+  }
+}
+
+// A uniform sample has any header, and `count` rows or all that there are. A partial one doesn't.
 pub spec fn has_right_size(contents: [u8], source: Source, plan: Plan, outcome: Outcome) -> Bool {
   found = sample_in(outcome).records
-  is_full = found.size == plan.count or are_all(contents, source.delimiter, found)
+  is_full = not lacks_header(source, sample_in(outcome))
+    and (found.size == plan.count or are_all_rows(contents, source, found))
   found.size <= plan.count and match outcome {
     :uniform(_) => is_full
     :partial(_) => not is_full
@@ -424,16 +505,30 @@ pub spec fn has_right_size(contents: [u8], source: Source, plan: Plan, outcome: 
   }
 }
 
-// The total is called exact if every record was drawn, and only then. One record is always enough
-// for an estimate.
+// The total is called exact if any header was read and every row was drawn, and only then. One row
+// is always enough for an estimate.
 pub spec fn has_right_total(contents: [u8], source: Source, sample: Sample) -> Bool {
-  if are_all(contents, source.delimiter, sample.records) {
+  if not lacks_header(source, sample) and are_all_rows(contents, source, sample.records) {
     sample.total is :exactly(count) and count == sample.records.size
   } else if sample.total is :about(count) {
-    sample.spent.reads > 0 and sample.records.size < count <= source.size
+    sample.spent.reads > 0 and sample.records.size < count <= cut_source(contents, source).size
   } else {
     sample.total is :unknown and sample.records.is_empty()
   }
+}
+
+// The total is unknown just if the header's end wasn't read, or these tries say nothing of the
+// rows.
+pub spec fn is_unknown_rightly(
+  contents: [u8],
+  source: Source,
+  plan: Plan,
+  sample: Sample,
+  tries: Int,
+) -> Bool {
+  (sample.total is :unknown)
+    == (lacks_header(source, sample)
+      or says_nothing(cut_contents(contents, source), cut_source(contents, source), plan, tries))
 }
 
 // Whether the seed's first offsets say nothing about the number of records: none is near a record's
@@ -446,19 +541,29 @@ pub spec fn largest_first_range(source: Source, plan: Plan) -> Int {
   2 * max(plan.reach, source.min_length + source.delimiter.size) + source.delimiter.size
 }
 
-// How many bytes have been read around the offset that's being tried. The next range follows them.
-pub spec fn Sampler.read_at_offset(self) -> Int { @probe.window.bytes.size }
+// How many bytes have been read of an unfinished header, or else around the offset that's being
+// tried. The next range follows them.
+pub spec fn Sampler.read_at_offset(self) -> Int {
+  if @layout.wants_header() { @layout.bytes_read() } else { @probe.window.bytes.size }
+}
 
 // Whether all that a sampler holds is true of a source with these contents.
 pub spec fn Sampler.agrees_with(self, contents: [u8]) -> Bool {
-  @probe.window.shows(@source, contents)
-    and every record in @drawn.records { is_record(contents, @source.delimiter, record) }
+  @layout.agrees_with(contents, @source)
     and if @too_short is some(record) { is_short_record(contents, @source, record) }
-    and if @too_short is none { are_long_enough(@drawn.records, @source) }
+    and if not @layout.wants_header() { @agrees_with_rows(cut_contents(contents, @source)) }
+}
+
+// The same, for what it holds of the contents that follow the header.
+spec fn Sampler.agrees_with_rows(self, contents: [u8]) -> Bool {
+  source = @layout.rows
+  @probe.window.shows(source, contents)
+    and every record in @drawn.records { is_record(contents, source.delimiter, record) }
+    and if @too_short is none { are_long_enough(@drawn.records, source) }
     and @estimator.has_share
-      == choice.any_near_start(contents, @source, @plan.seed, @plan.reach, @estimator.probes)
-    and if keeps_promise(contents, @source, 0, @source.size) {
-      offsets_of(@drawn.records) == fair_sample(contents, @source, @plan.seed, @tries)
+      == choice.any_near_start(contents, source, @plan.seed, @plan.reach, @estimator.probes)
+    and if keeps_promise(contents, source, 0, source.size) {
+      offsets_of(@drawn.records) == fair_sample(contents, source, @plan.seed, @tries)
     }
 }
 
@@ -467,7 +572,7 @@ pub spec fn are_long_enough(found: [Record], source: Source) -> Bool {
 }
 
 pub spec fn is_short_record(contents: [u8], source: Source, record: Record) -> Bool {
-  is_record(contents, source.delimiter, record) and record.bytes.size < source.min_length
+  is_row(contents, source, record) and record.bytes.size < source.min_length
 }
 
 // A claim can add up the results of calls but not their arguments, so these two go together.
@@ -485,13 +590,18 @@ spec fn replies_match(contents: [u8]) -> Bool {
 // Whether no range so far has held a short record.
 spec fn replies_keep_promise(contents: [u8], source: Source) -> Bool {
   every ask(range, _) returned _ {
-    keeps_promise(contents, source, range.offset, range.offset + range.size)
+    rows_keep_promise(contents, source, range.offset, range.offset + range.size)
   }
 }
 
 // The same, for all the ranges around each offset taken together.
 spec fn probes_keep_promise(contents: [u8], source: Source) -> Bool {
   every Probe.extend(extended, _) returned _ {
-    keeps_promise(contents, source, extended.window.start, extended.window.end())
+    keeps_promise(
+      cut_contents(contents, source),
+      cut_source(contents, source),
+      extended.window.start,
+      extended.window.end(),
+    )
   }
 }

@@ -166,6 +166,6 @@ spec fn come_from(contents: [u8], ranges: [Range], replies: [List<u8>]) -> Bool 
 
 spec fn all_keep_promise(contents: [u8], source: Source, ranges: [Range]) -> Bool {
   every range in ranges {
-    keeps_promise(contents, source, range.offset, range.offset + range.size)
+    rows_keep_promise(contents, source, range.offset, range.offset + range.size)
   }
 }

@@ -50,19 +50,33 @@ pub type WideSampler {
   claim @spent.reads <= @plan.budget.reads and @spent.bytes <= @plan.budget.bytes
   claim @width > 0 and @out.size <= @width
   claim sources.cannot_overlap(@source.delimiter) and @half_read.is_valid()
-  claim @next_probe.is_waiting(@source, @plan.reach) and @next_probe.window.bytes.is_empty()
+  claim @layout.is_for(@source)
+  // Nothing else is read until the header has been.
+  claim if @layout.wants_header() {
+    @next_turn == 0
+      and @out.is_empty()
+      and @half_read.entries().is_empty()
+      and @turns.is_new()
+      and @too_short is none
+  }
+  claim if @header_request is some(request) {
+    @layout.wants_header()
+      and request.id < @spent.reads
+      and request.range == @layout.header_range(@plan.reach)
+  }
+  claim @next_probe.is_waiting(@layout.rows, @plan.reach) and @next_probe.window.bytes.is_empty()
   claim every id, pending in @out {
-    id < @spent.reads and pending.is_sound(@source, @plan, @next_turn)
+    id < @spent.reads and pending.is_sound(@layout, @plan, @next_turn)
   }
   claim every entry in @half_read.entries() {
-    entry.key < @next_turn and has_turn(entry.value.probe, @source, @plan, entry.key)
+    entry.key < @next_turn and has_turn(entry.value.probe, @layout.rows, @plan, entry.key)
   }
-  claim @turns.count == @plan.count and @turns.drawn.is_tallied(@source)
+  claim @turns.count == @plan.count and @turns.drawn.is_tallied(@layout.rows)
   // Each of the seed's offsets has the turn that it would have in `draw`.
   claim 0 <= @next_turn <= @spent.reads and @turns.is_before(@next_turn)
-  claim @next_probe.offset == nth_roll(@source, @plan.seed, @next_turn).offset
-  claim identical(@rng, nth_roll(@source, @plan.seed, @next_turn).rng)
-  claim if @source.size == 0 { @turns.drawn.is_all_of(@source) }
+  claim @next_probe.offset == nth_roll(@layout.rows, @plan.seed, @next_turn).offset
+  claim identical(@rng, nth_roll(@layout.rows, @plan.seed, @next_turn).rng)
+  claim if @layout.rows.size == 0 { @turns.drawn.is_all_of(@layout.rows) }
   // The first short record that's found is never forgotten or replaced.
   claim every method {
     if old @too_short is not none { @too_short == old @too_short }
@@ -122,6 +136,8 @@ pub fn WideSampler.next_step(edit self) -> Step {
 
 // No offset can be tried until the header's end is known, so its ranges go out one at a time.
 fn WideSampler.next_header_step(edit self) -> Step {
+  proved require @layout.wants_header()
+
   if @header_request is not none { return :wait }
   request = Request { id: @spent.reads, range: @layout.header_range(@plan.reach) }
   if not @charge(request.range) { return :done }
@@ -132,10 +148,13 @@ fn WideSampler.next_header_step(edit self) -> Step {
 // Picks the earliest offset that needs a range, since the records of later ones have to wait for
 // it. So if that range doesn't fit the budget, no other is picked in its place.
 fn WideSampler.next_pending(edit self) -> Pending? {
+  proved require not @layout.wants_header()
+
   claim @source == old @source and @plan == old @plan and @width == old @width
   claim identical(@out, old @out) and identical(@turns, old @turns) and @too_short == old @too_short
+  claim identical(@layout, old @layout)
   claim if result is some(pending) {
-    pending.is_sound(@source, @plan, @next_turn)
+    pending.is_sound(@layout, @plan, @next_turn)
       and @spent.reads == old @spent.reads + 1
       and @spent.bytes == old @spent.bytes + pending.range.size
   } else {
@@ -145,7 +164,9 @@ fn WideSampler.next_pending(edit self) -> Pending? {
   claim every contents: [u8] {
     if (old self).agrees_with(contents) {
       @agrees_with(contents)
-        and if result is some(pending) { pending.probe.window.shows(@source, contents) }
+        and if result is some(pending) {
+          pending.probe.window.shows(@layout.rows, cut_contents(contents, @source))
+        }
     }
   }
 
@@ -199,8 +220,13 @@ pub fn WideSampler.supply(edit self, request: Request, bytes: [u8]) fails NotOut
         and appears_at(contents, bytes, request.range.offset) {
       @agrees_with(contents)
         and if @too_short is none {
-          keeps_promise(contents, @source, request.range.offset, request.range.offset + bytes.size)
-            and keeps_promise(
+          rows_keep_promise(
+            contents,
+            @source,
+            request.range.offset,
+            request.range.offset + bytes.size,
+          )
+            and rows_keep_promise(
               contents,
               @source,
               request.range.offset - (old self).read_before(request),
@@ -230,7 +256,16 @@ pub fn WideSampler.supply(edit self, request: Request, bytes: [u8]) fails NotOut
   if @too_short is none { @too_short = @layout.first_short_row(probe.window) }
   prove every contents: [u8] {
     if (old self).agrees_with(contents) and appears_at(contents, bytes, request.range.offset) {
-      probe.window.shows(@layout.rows, contents)
+      @layout.has_rows_of(contents, @source)
+        and probe.window.shows(@layout.rows, cut_contents(contents, @source))
+        and if @too_short is none {
+          keeps_promise(
+            cut_contents(contents, @source),
+            @layout.rows,
+            probe.window.start,
+            probe.window.end(),
+          )
+        }
     }
   }
 
@@ -260,7 +295,9 @@ pub fn WideSampler.supply(edit self, request: Request, bytes: [u8]) fails NotOut
     :accepted(record) => {
       // The record is in view, so it would have been found above if it were short.
       prove every contents: [u8] {
-        if probe.window.shows(@layout.rows, contents) and @too_short is none {
+        if @layout.has_rows_of(contents, @source)
+            and probe.window.shows(@layout.rows, cut_contents(contents, @source))
+            and @too_short is none {
           record.bytes.size >= @layout.rows.min_length
         }
       }
@@ -271,6 +308,18 @@ pub fn WideSampler.supply(edit self, request: Request, bytes: [u8]) fails NotOut
   }
 
   @turns.settle(@layout.rows)
+  prove every contents: [u8] {
+    if (old self).agrees_with(contents) and appears_at(contents, bytes, request.range.offset) {
+      @turns.agrees_with(cut_contents(contents, @source), @layout.rows, @plan.seed, @plan.reach)
+        and if @too_short is none { @turns.has_no_short(@layout.rows) }
+    }
+  }
+
+  prove every contents: [u8] {
+    if (old self).agrees_with(contents) and appears_at(contents, bytes, request.range.offset) {
+      @agrees_with_rows(cut_contents(contents, @source))
+    }
+  }
 }
 
 // Returns what has been drawn. You can call it at any time, even with ranges out.
@@ -281,11 +330,22 @@ pub fn WideSampler.finish(take self) -> Outcome {
   claim every contents: [u8] {
     if (old self).agrees_with(contents) {
       is_right(contents, old @source, old @plan, result)
-        and (sample_in(result).total is :unknown)
-          == says_nothing(contents, old @source, old @plan, (old self).offsets_counted())
+        and is_unknown_rightly(
+          contents,
+          old @source,
+          old @plan,
+          sample_in(result),
+          (old self).offsets_counted(),
+        )
     }
   } by {
-    coverage.only_all_records_fill_source(contents, old @source, old @turns.drawn.records)
+    if not (old @layout).wants_header() {
+      coverage.only_all_records_fill_source(
+        cut_contents(contents, old @source),
+        old @layout.rows,
+        old @turns.drawn.records,
+      )
+    }
   }
 
   is_complete = not @layout.wants_header() and @turns.is_complete(@layout.rows)
@@ -300,7 +360,8 @@ pub fn WideSampler.finish(take self) -> Outcome {
 // What `draw` claims of its outcome. Nothing here depends on the width or on the order of replies.
 pub spec fn is_right(contents: [u8], source: Source, plan: Plan, outcome: Outcome) -> Bool {
   sample = sample_in(outcome)
-  every record in sample.records { is_record(contents, source.delimiter, record) }
+  every record in sample.records { is_row(contents, source, record) }
+    and has_right_header(contents, source, outcome)
     and is_fair(contents, source, plan.seed, sample.records)
     and has_right_size(contents, source, plan, outcome)
     and has_right_total(contents, source, sample)
@@ -312,34 +373,45 @@ pub spec fn is_right(contents: [u8], source: Source, plan: Plan, outcome: Outcom
 }
 
 pub spec fn WideSampler.is_out(self, request: Request) -> Bool {
-  @out.get(request.id) is some(pending) and pending.range == request.range
+  @header_request == request
+    or (@out.get(request.id) is some(pending) and pending.range == request.range)
 }
 
-pub spec fn WideSampler.count_out(self) -> Int { @out.size }
+pub spec fn WideSampler.count_out(self) -> Int {
+  if @header_request is none { @out.size } else { 1 }
+}
 
-// How many bytes had been read around a request's offset. Its range follows them.
+// How many bytes had been read of the header, or around a request's offset. Its range follows them.
 pub spec fn WideSampler.read_before(self, request: Request) -> Int {
+  if @header_request == request { return @layout.bytes_read() }
   if @out.get(request.id) is some(pending) { pending.probe.window.bytes.size } else { 0 }
 }
 
 // How many of the seed's offsets count toward the estimate.
-pub spec fn WideSampler.offsets_counted(self) -> Int { @turns.counted(@source) }
+pub spec fn WideSampler.offsets_counted(self) -> Int { @turns.counted(@layout.rows) }
 
 // Whether all that a sampler holds is true of a source with these contents.
 pub spec fn WideSampler.agrees_with(self, contents: [u8]) -> Bool {
-  @next_probe.window.shows(@source, contents)
-    and every _, pending in @out { pending.probe.window.shows(@source, contents) }
-    and every entry in @half_read.entries() { entry.value.probe.window.shows(@source, contents) }
-    and @turns.agrees_with(contents, @source, @plan.seed, @plan.reach)
+  @layout.agrees_with(contents, @source)
     and if @too_short is some(record) { is_short_record(contents, @source, record) }
-    and if @too_short is none { @turns.has_no_short(@source) }
+    and if not @layout.wants_header() { @agrees_with_rows(cut_contents(contents, @source)) }
+}
+
+// The same, for what it holds of the contents that follow the header.
+spec fn WideSampler.agrees_with_rows(self, contents: [u8]) -> Bool {
+  source = @layout.rows
+  @next_probe.window.shows(source, contents)
+    and every _, pending in @out { pending.probe.window.shows(source, contents) }
+    and every entry in @half_read.entries() { entry.value.probe.window.shows(source, contents) }
+    and @turns.agrees_with(contents, source, @plan.seed, @plan.reach)
+    and if @too_short is none { @turns.has_no_short(source) }
 }
 
 // Whether this is the range that's needed next, for an offset that has been given its turn.
-spec fn Pending.is_sound(self, source: Source, plan: Plan, next_turn: Int) -> Bool {
+spec fn Pending.is_sound(self, layout: Layout, plan: Plan, next_turn: Int) -> Bool {
   @turn < next_turn
-    and has_turn(@probe, source, plan, @turn)
-    and @range == @probe.next_range(source)
+    and has_turn(@probe, layout.rows, plan, @turn)
+    and @range == layout.real_range(@probe.next_range(layout.rows))
 }
 
 spec fn has_turn(probe: Probe, source: Source, plan: Plan, turn: Int) -> Bool {

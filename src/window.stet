@@ -180,6 +180,18 @@ pub proof fn finds_no_earlier_start(
     or appears_at(before, source.delimiter, end - window.start)
 }
 
+// A record's end is found, if it's in view along with any delimiter.
+pub proof fn finds_end(window: Window, source: Source, contents: [u8], start: Int, end: Int) {
+  require window.shows(source, contents), runs_to(contents, source.delimiter, start, end)
+  require window.start <= start, min(end + source.delimiter.size, source.size) <= window.end()
+
+  claim window.record_length(source, start) is not none
+
+  same_delimiters(window, source, contents)
+  rest = window.bytes[start - window.start..]
+  prove window.end() == source.size or appears_at(rest, source.delimiter, end - start)
+}
+
 proof fn same_delimiters(window: Window, source: Source, contents: [u8]) {
   require window.shows(source, contents)
 
