@@ -69,11 +69,8 @@ pub proof fn same_starts(contents: [u8], source: Source, start: Int) {
 
   if source.has_header and contents.size > 0 {
     end = record_end(contents, source.delimiter, 0)
-    records.no_start_within(contents, source.delimiter, 0, end)
     records.stands_apart(contents, source.delimiter, end)
   }
-
-  same_bytes(contents, source, source.delimiter)
 }
 
 // A record of the cut contents is a row, once its offset is counted from the real start.
@@ -84,9 +81,7 @@ pub proof fn record_is_row(contents: [u8], source: Source, record: Record, row: 
 
   claim is_row(contents, source, row)
 
-  same_starts(contents, source, row.offset)
   same_bytes(contents, source, source.delimiter)
-  same_bytes(contents, source, record.bytes)
 }
 
 // Having all the records of the cut contents is having all the rows.
@@ -109,13 +104,6 @@ pub proof fn all_records_are_all_rows(
       and has_offset(found, start) == has_offset(cut, start - span)
   } by {
     same_starts(contents, source, start)
-  }
-
-  prove every start in 0..rest.size {
-    starts_row(contents, source, start + span) == starts_record(rest, source.delimiter, start)
-      and has_offset(found, start + span) == has_offset(cut, start)
-  } by {
-    same_starts(contents, source, start + span)
   }
 }
 

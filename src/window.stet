@@ -188,8 +188,6 @@ pub proof fn finds_end(window: Window, source: Source, contents: [u8], start: In
   claim window.record_length(source, start) is not none
 
   same_delimiters(window, source, contents)
-  rest = window.bytes[start - window.start..]
-  prove window.end() == source.size or appears_at(rest, source.delimiter, end - start)
 }
 
 proof fn same_delimiters(window: Window, source: Source, contents: [u8]) {
