@@ -40,7 +40,7 @@ pub data Plan {
 
 pub data Sample {
   records: List<Record>,  // In the order that they were drawn, which is random.
-  total: Total,           // How many records the source holds.
+  total: Total,           // How many records the source holds, besides a header.
   spent: Budget,
   header: List<u8>? = none,  // The header's bytes, if the source has one and its end was read.
 }

@@ -289,6 +289,19 @@ test "the largest source takes one read for each record, if all are of the minim
   expect 450 <= sample.records.count(record => record.offset < 1 << 55) <= 550
 }
 
+test "the largest source can have a header, with any reach" {
+  most = 1 << 56
+  source = Source { ..lines(most, 15), has_header: true }
+  plan = Plan { count: 1000, budget: Budget { reads: 1001, bytes: 513_256 }, seed: 1 }
+  sample = uniform_sample(draw(source, plan, numbered_lines))
+  expect sample.header == "000000000000000".bytes and sample.total == :about((1 << 52) - 1)
+  expect sample.records.all(record => record.bytes.parse_digits(16) == record.offset / 16)
+
+  greedy = Plan { ..plan, budget: Budget { reads: 1, bytes: most }, reach: most }
+  expect Sampler.new(Source { ..source, min_length: most }, greedy).next_range()
+    == Range { offset: 0, size: most }
+}
+
 test "ten thousand long records aren't estimated as about 1 when the budget runs out" {
   length = 1_000_000
   plan = Plan { count: 10, budget: Budget { ..ample, reads: 100 }, seed: 1 }
