@@ -48,3 +48,61 @@ README.md or NOTES.md names each of these but the first. They were all seen, and
   NOTES.md's first open question.
 - **A total from one record looks like any other.** For 2,000,000 lines, 300 seeds gave from about
   563,815 to about 8,252,364. From a thousand records, all were within 4%.
+
+## 2027-01-08, a second review, at de9ee57
+
+### What was tried
+This looked where the review above didn't. Its bug hasn't been fixed yet, and isn't repeated here.
+- Using the package from a new project, from `stet add` to `stet release`.
+- Changing only the count or the budget, with many ranges out.
+- The header off, against the commit before headers. 300,000 lines gave the same output in about the same time.
+- The estimate, for four mixes of lengths, three delimiters and three reaches. Each mean of 40 seeds was
+  within 0.6% of the truth. Neighboring seeds drew independent records.
+- The demo with extreme options, a full disk, a header of 2.6 GB, 20 GB with no newline, and a file that
+  was replaced, emptied or added to during the draw. It gave no wrong answer.
+- The README's HTTP examples with a 500, a dropped connection, a deadline and a replaced file. None hung.
+
+### Bugs
+**1. A program that draws with this package can't be released.**
+- Input: run `stet new app tool`, and in it `stet add PATH/TO/dipstick local/dipstick`. Make the README's
+  first example src/main.stet, and delete src/main.tests. Run `stet needs src/main.stet --fix`, and then
+  `stet release`. This was stet 20270105-b000e3838.
+- Right answer: a release. SPEC.md asks for "a package that other programs import", and this program
+  follows README.md and has no claim of its own. The starter alone is released.
+- What it did: `release: FAILED: 2 claims aren't proved (deps/local.dipstick/src/layout.stet:47,
+  deps/local.dipstick/src/probe.stet:106)`. Of the first it says that `nth_roll` isn't proved, since it
+  "couldn't prove that `first_roll(source, seed)` fits its new type (choice.stet:21)". For the second,
+  the search reached its limit. `stet prove` fails in the same way, with or without `--thorough`.
+- A program that only calls `draw_in_batches` fails too, and so does the example with the package as it
+  was before headers (1a311b3). Copying proofs/found/ into the program didn't help.
+- `stet build` works there, and so does `stet prove deps`. The package's own `stet release` passes, with
+  all 184 claims proved. So the gate can't see this, and the toolchain may have a part in it.
+
+**2. With many ranges out, a larger count or budget can take records away.** This is a small one.
+- Input: 5,000 pairs of lines, of 99 and 1,999 bytes. The minimum is 99, the seed 1, the width 64 and the
+  budget 200 reads, with ample bytes. Change only the count.
+- Right answer: at least the records that the smaller count gave. README.md says of `Plan.seed` that "a
+  larger budget or count only adds to them". It warns that a larger width may lose records, and that more
+  budget may gain nothing, but not of this. `draw` gives 10, 11 and 15 records for counts of 10, 11 and 20.
+- What it did: `draw_in_batches` gave 10 records for a count of 10, but 6 for a count of 20. A `WideSampler`
+  that was answered oldest first, when it said to wait, gave 10 for a count of 10, and **none** for 11.
+- A larger budget does it more rarely. Take 100 pairs of lines, of 2,999 and 29,999 bytes, with a minimum
+  of 999, a count of 1, the seed 137, a width of 2 and 1,000 reads. Answer every request at once, except
+  request 0, which is answered when you're told to wait. With 11,000 bytes the sample is `:uniform`. With
+  13,000, 21,000 or 37,000 it's `:partial`, with no record.
+- Each short sample was rightly called `:partial`, so it may be README.md's promise that has to change.
+
+### For the owner to decide
+These were all seen, and could hurt a user. README.md or NOTES.md names the rule behind the first four.
+- **The README's HTTP examples splice two versions of a file.** The server's file was replaced by one of the
+  same size during the draw, with a new ETag. Both gave `:uniform`, and 16 and 20 of their 100 records were
+  part old and part new, so were in neither file. The demo checks for a change, and the examples don't.
+- **The README's first example says that /proc/cpuinfo has "exactly 0 lines".** The demo refuses such a file.
+- **The demo can't sample a log that's being written.** With a line added every 5 ms or so, four of five
+  draws of 1,000 lines failed as changed, though no byte that they read had.
+- **One blank line at the end of a CSV file can leave the README's example with no output.** With 5,000
+  rows, six of six runs were `:biased`. Each logged that, printed nothing and exited with 0, so a script
+  would carry on with an empty file.
+- **The README's 64-task loop can lose a complete sample.** With a count of 1, a 500 that came a second after
+  the sample was complete, to a range that wasn't needed, failed the whole call. A deadline around the
+  loop fails it too, and gives no `:partial` sample.
