@@ -1,0 +1,37 @@
+"""Makes programs as a user would: in a new tool project, with the package added."""
+
+import re
+import subprocess
+import tempfile
+from pathlib import Path
+
+PACKAGE = Path(__file__).resolve().parents[2]
+
+
+def example(words):
+    """Returns the one example in README.md that has these words."""
+    blocks = re.findall(r"```stet\n(.*?)```", (PACKAGE / "README.md").read_text(), re.S)
+    [block] = [block for block in blocks if words in block]
+    return block
+
+
+class Project:
+    def __init__(self, main):
+        self.scratch = tempfile.TemporaryDirectory()
+        self.folder = Path(self.scratch.name)
+        self.stet("new", ".", "tool", "empty")
+        self.stet("add", PACKAGE, "local/dipstick")
+        (self.folder / "src/main.stet").write_text(main)
+        self.stet("needs", "src/main.stet", "--fix")
+
+    def stet(self, *args):
+        done = subprocess.run(["stet", *args], cwd=self.folder, capture_output=True, text=True)
+        assert done.returncode == 0, done.stdout + done.stderr
+
+    def release(self):
+        self.stet("release")
+        self.program = self.folder / "out/main"
+        return self
+
+    def run(self, *args):
+        return subprocess.run([self.program, *args], cwd=self.folder, capture_output=True, timeout=120)
