@@ -28,6 +28,7 @@
    rows, and the rules above are about them.
 10. My seed draws the same rows as it would from the source without its header.
 11. If I don't say that there's a header, the first record is like any other, and costs no extra read.
+12. A program that draws in any of the four ways is released with no proof work of mine.
 
 ## Other rules
 - A sample is partial, and not uniform, if the budget runs out. One that only just fits is uniform.

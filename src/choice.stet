@@ -18,12 +18,14 @@ pub spec fn fair_sample(contents: [u8], source: Source, seed: Int, tries: Int) -
 pub data Roll { offset: Int, rng: random.Rng }
 
 pub spec fn nth_roll(source: Source, seed: Int, index: Int) -> Roll {
-  if index <= 0 { return first_roll(source, seed) }
+  // A spec's numbers have no limit, so this has to be made to fit, or an importer can't prove it.
+  // A generator only uses the low 64 bits of its seed anyway.
+  if index <= 0 { return first_roll(source, u64.wrap(seed)) }
   roll(source, nth_roll(source, seed, index - 1).rng)
 }
 
 // These two are ordinary functions, since a spec function can't make or edit a generator.
-fn first_roll(source: Source, seed: Int) -> Roll { roll(source, random.new(seed)) }
+fn first_roll(source: Source, seed: u64) -> Roll { roll(source, random.new(seed)) }
 
 fn roll(source: Source, take rng: random.Rng) -> Roll {
   offset = rng.below(max(1, source.size + source.delimiter.size))

@@ -110,6 +110,12 @@ pub proof fn verdict_is_as_chosen(probe: Probe, source: Source, contents: [u8]) 
   if chosen_by(contents, source, probe.offset) is some(start) {
     end = record_end(contents, source.delimiter, start)
     window.finds_own_start(probe.window, source, contents, start, end, probe.offset)
+  } else if probe.window.record_start(source, probe.offset) is some(start) {
+    // This is a true start, so the last one is no further from the offset.
+    prove start <= probe.offset and records.starts_record(contents, source.delimiter, start)
+
+    // Without these steps the search is near its limit, and may fail in an importer's release.
+    prove last_start(contents, source.delimiter, probe.offset) is some(last) and start <= last
   }
 }
 
