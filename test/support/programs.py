@@ -28,10 +28,22 @@ class Project:
         done = subprocess.run(["stet", *args], cwd=self.folder, capture_output=True, text=True)
         assert done.returncode == 0, done.stdout + done.stderr
 
+    def build(self):
+        self.stet("build", "src/main.stet", "--dev", "-o", "tmp/main")
+        self.program = self.folder / "tmp/main"
+        return self
+
     def release(self):
         self.stet("release")
         self.program = self.folder / "out/main"
         return self
 
     def run(self, *args):
-        return subprocess.run([self.program, *args], cwd=self.folder, capture_output=True, timeout=120)
+        command = [self.program, *args]
+        return subprocess.run(command, cwd=self.folder, capture_output=True, timeout=120)
+
+
+def assert_failed(done, reason):
+    """A failure prints nothing on standard output, says why, and exits with 1."""
+    assert (done.returncode, done.stdout) == (1, b""), (done.returncode, done.stdout[:200])
+    assert reason in done.stderr, done.stderr

@@ -1,0 +1,94 @@
+"""A program made of the README's HTTP examples, and a server for it to draw from."""
+
+import re
+import threading
+from collections import namedtuple
+from http.server import BaseHTTPRequestHandler, ThreadingHTTPServer
+
+from support.programs import example
+
+MAIN = r"""
+fn main() {
+  server = web.Client { site: web.site("http://127.0.0.1:PORT") }
+  source = Source { size: 1_000_000, delimiter: "\n".bytes, min_length: 255 }
+  plan = Plan { count: 100, budget: dipstick.Budget { reads: 10_000, bytes: 10_000_000 }, seed: 1 }
+  outcome = if Env.args() is ["batches"] {
+    draw_remote(server, source, plan)
+  } else {
+    draw_streaming(server, source, plan)
+  }
+
+  :uniform(sample) = outcome else panic("the sample isn't uniform")
+  for line in sample.records { Console.print("{line.offset} {line.bytes.utf8_lossy()}") }
+}
+"""
+
+WAYS = ["batches", "streaming"]
+
+Version = namedtuple("Version", "contents etag")
+
+
+def lines_of(letter, etag):
+    return Version((letter * 999 + b"\n") * 1000, etag)
+
+
+def program(port):
+    text = example("fn draw_remote") + example("fn draw_streaming") + MAIN
+    imports = re.compile(r"^import .*\n", re.M)
+    return "".join(imports.findall(text)) + imports.sub("", text).replace("PORT", str(port))
+
+
+def assert_sampled(done, version):
+    """The output is 100 different lines of this version."""
+    assert done.returncode == 0, done.stderr
+    lines = [line.split(b" ") for line in done.stdout.splitlines()]
+    assert len({offset for offset, _ in lines}) == len(lines) == 100
+    for offset, line in lines:
+        assert int(offset) % 1000 == 0 and version.contents.startswith(line + b"\n", int(offset))
+
+
+class Server(ThreadingHTTPServer):
+    request_queue_size = 256
+
+    def __init__(self):
+        super().__init__(("127.0.0.1", 0), Handler)
+        self.lock = threading.Lock()
+        threading.Thread(target=self.serve_forever, daemon=True).start()
+
+    def offer(self, version_for):
+        """`version_for(n)` answers the nth range, counting from 1. Before any, n is 0."""
+        self.version_for, self.ranges = version_for, 0
+
+    def handle_error(self, request, address):
+        pass  # A draw that fails hangs up on its other requests.
+
+
+class Handler(BaseHTTPRequestHandler):
+    protocol_version = "HTTP/1.1"
+    disable_nagle_algorithm = True
+
+    def do_HEAD(self):
+        version = self.server.version_for(self.server.ranges)
+        self.send_response(200)
+        self.send_head(version, len(version.contents))
+
+    def do_GET(self):
+        with self.server.lock:
+            self.server.ranges += 1
+            version = self.server.version_for(self.server.ranges)
+
+        first, last = map(int, re.fullmatch(r"bytes=(\d+)-(\d+)", self.headers["Range"]).groups())
+        body = version.contents[first : last + 1]
+        self.send_response(206)
+        self.send_header("Content-Range", f"bytes {first}-{last}/{len(version.contents)}")
+        self.send_head(version, len(body))
+        self.wfile.write(body)
+
+    def send_head(self, version, length):
+        if version.etag is not None:
+            self.send_header("ETag", version.etag)
+        self.send_header("Content-Length", length)
+        self.end_headers()
+
+    def log_message(self, *args):
+        pass
