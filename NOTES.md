@@ -1,6 +1,8 @@
 # Notes
 
 ## Open questions
+- **Should the README's file examples draw from a log that's still growing?** We say no, as the demo
+  does. A file that grew can't be told from one that was rewritten, so rule 13 has them fail.
 - **Does a short row in the bytes read for the header make the sample biased?** We say yes. The ticket
   asks for the outcome of the source without its header, whose draw might never read that row, but
   rule 5 covers any reply. That row is the one reported, as the first noticed. The ranges, rows and
@@ -29,6 +31,8 @@
 10. My seed draws the same rows as it would from the source without its header.
 11. If I don't say that there's a header, the first record is like any other, and costs no extra read.
 12. A program that draws in any of the four ways is released with no proof work of mine.
+13. If I copy a README example, it gives me my source's own bytes, or tells me that it failed. The one
+    limit is a change that shows in no ETag, size or modification time, and README.md says so.
 
 ## Other rules
 - A sample is partial, and not uniform, if the budget runs out. One that only just fits is uniform.

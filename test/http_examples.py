@@ -4,18 +4,17 @@
 from itertools import product
 
 from support.programs import Project, assert_failed
-from support.remote import WAYS, Server, assert_sampled, lines_of, program
+from support.remote import WAYS, assert_sampled, draw, lines_of, program
 
-server = Server()
-project = Project(program(server.server_port)).build()
+project = Project(program()).build()
 old, new = lines_of(b"a", '"old"'), lines_of(b"b", '"new"')
 
 for way in WAYS:
-    server.offer(lambda n: old)
-    assert_sampled(project.run(way), old)
+    done, last = draw(project, way, lambda n: old)
+    assert_sampled(done, old)
 
-    server.offer(lambda n: old if n <= 64 else new)
-    assert_failed(project.run(way), b"changed")
+    done, _ = draw(project, way, lambda n: old if n <= 64 else new)
+    assert_failed(done, b"changed")
 
     # Whatever the ETags are, a sample is given just if every reply has the one that came with the
     # size. A server that sends none can't be checked, but can still be drawn from.
@@ -23,18 +22,16 @@ for way in WAYS:
     for first, later in product(etags, etags):
         before, after = lines_of(b"a", first), lines_of(b"b", later)
         if first == later:
-            server.offer(lambda n: before)
-            assert_sampled(project.run(way), before)
+            done, _ = draw(project, way, lambda n: before)
+            assert_sampled(done, before)
         else:
-            server.offer(lambda n: before if n == 0 else after)
-            assert_failed(project.run(way), b"changed")
+            done, _ = draw(project, way, lambda n: before if n == 0 else after)
+            assert_failed(done, b"changed")
 
     # One reply is enough, as from a mirror that's out of step, even if it's the last or unneeded.
-    for odd_one in range(1, 10_000, 37):
-        server.offer(lambda n: new if n == odd_one else old)
-        done = project.run(way)
-        if server.ranges < odd_one:
+    for odd_one in [*range(1, last, 37), last]:
+        done, ranges = draw(project, way, lambda n: new if n == odd_one else old)
+        if ranges < odd_one:
             assert_sampled(done, old)
-            break
-
-        assert_failed(done, b"changed")
+        else:
+            assert_failed(done, b"changed")

@@ -38,9 +38,9 @@ class Project:
         self.program = self.folder / "out/main"
         return self
 
-    def run(self, *args):
+    def run(self, *args, **settings):
         command = [self.program, *args]
-        return subprocess.run(command, cwd=self.folder, capture_output=True, timeout=120)
+        return subprocess.run(command, cwd=self.folder, env=settings, capture_output=True, timeout=120)
 
 
 def assert_failed(done, reason):

@@ -8,14 +8,15 @@ from http.server import BaseHTTPRequestHandler, ThreadingHTTPServer
 from support.programs import example
 
 MAIN = r"""
+import settings
+
 fn main() {
-  server = web.Client { site: web.site("http://127.0.0.1:PORT") }
-  source = Source { size: 1_000_000, delimiter: "\n".bytes, min_length: 255 }
+  server = web.Client { site: web.site(settings.url("SERVER") else panic("it isn't set")) }
   plan = Plan { count: 100, budget: dipstick.Budget { reads: 10_000, bytes: 10_000_000 }, seed: 1 }
   outcome = if Env.args() is ["batches"] {
-    draw_remote(server, source, plan)
+    draw_remote(server, 255, plan)
   } else {
-    draw_streaming(server, source, plan)
+    draw_streaming(server, 255, plan)
   }
 
   :uniform(sample) = outcome else panic("the sample isn't uniform")
@@ -32,10 +33,23 @@ def lines_of(letter, etag):
     return Version((letter * 999 + b"\n") * 1000, etag)
 
 
-def program(port):
+def program():
     text = example("fn draw_remote") + example("fn draw_streaming") + MAIN
     imports = re.compile(r"^import .*\n", re.M)
-    return "".join(imports.findall(text)) + imports.sub("", text).replace("PORT", str(port))
+    return "".join(imports.findall(text)) + imports.sub("", text)
+
+
+def draw(project, way, version_for):
+    """Returns how the program ended, and how many ranges it asked for.
+
+    `version_for(n)` answers the nth range, counting from 1, and gives the size for 0. Each draw has
+    its own server, since one that fails leaves requests behind.
+    """
+    with Server(version_for) as server:
+        threading.Thread(target=server.serve_forever, args=[0.01], daemon=True).start()
+        done = project.run(way, SERVER=f"http://127.0.0.1:{server.server_port}")
+        server.shutdown()
+        return done, server.ranges
 
 
 def assert_sampled(done, version):
@@ -50,14 +64,9 @@ def assert_sampled(done, version):
 class Server(ThreadingHTTPServer):
     request_queue_size = 256
 
-    def __init__(self):
+    def __init__(self, version_for):
         super().__init__(("127.0.0.1", 0), Handler)
-        self.lock = threading.Lock()
-        threading.Thread(target=self.serve_forever, daemon=True).start()
-
-    def offer(self, version_for):
-        """`version_for(n)` answers the nth range, counting from 1. Before any, n is 0."""
-        self.version_for, self.ranges = version_for, 0
+        self.version_for, self.ranges, self.lock = version_for, 0, threading.Lock()
 
     def handle_error(self, request, address):
         pass  # A draw that fails hangs up on its other requests.
@@ -68,7 +77,7 @@ class Handler(BaseHTTPRequestHandler):
     disable_nagle_algorithm = True
 
     def do_HEAD(self):
-        version = self.server.version_for(self.server.ranges)
+        version = self.server.version_for(0)
         self.send_response(200)
         self.send_head(version, len(version.contents))
 
