@@ -210,6 +210,44 @@ test "new offsets fill the width until there are enough records or a range hasn'
   })
 }
 
+// Answers each range at once, except for up to `max_late` that are held back until it's told to
+// wait.
+fn run_late(setup: Setup, reads: Size, width: Size, max_late: Size, order: Int) -> Sample {
+  contents = setup.contents()
+  plan = Plan { ..setup.plan(), budget: Budget { ..no_limit, reads } }
+  var sampler = WideSampler.new(setup.source(), plan, width)
+  var rng = random.new(order), late = List<Request>()
+  loop {
+    match sampler.next_step() {
+      :read(request) if late.size < max_late and rng.chance(0.5) => late.push(request)
+      :read(request) => sampler.supply(request, slice_of(contents, request.range))
+      :wait => {
+        request = late.remove(rng.below(late.size))
+        sampler.supply(request, slice_of(contents, request.range))
+      }
+      :done => return sampler.finish().sample()
+    }
+  }
+}
+
+test "however late some replies are, an ample budget is enough, and a larger one isn't spent" (
+  setup: Setup,
+  extra_width: Tiny,
+  max_late: Tiny,
+  order: Int,
+) {
+  contents = setup.contents()
+  full = draw(setup.source(), Plan { ..setup.plan(), budget: no_limit }, range => {
+    slice_of(contents, range)
+  }).sample()
+
+  // That's enough to try every offset a hundred times.
+  ample = 100 * setup.source().offset_count()
+  sample = run_late(setup, ample, 1 + extra_width, max_late, order)
+  expect sample == Sample { ..full, spent: sample.spent }
+  expect run_late(setup, 2 * ample, 1 + extra_width, max_late, order) == sample
+}
+
 test "a header's ranges go out first and one at a time, and it's given once they show its end" (
   drawn_setup: Setup,
   extra_width: Tiny,
