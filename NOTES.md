@@ -33,6 +33,8 @@
 12. A program that draws in any of the four ways is released with no proof work of mine.
 13. If I copy a README example, it gives me my source's own bytes, or tells me that it failed. The one
     limit is a change that shows in no ETag, size or modification time, and README.md says so.
+14. However late some replies are, an ample budget gives me a complete sample, and a larger one doesn't
+    make me spend more while I wait.
 
 ## Other rules
 - A sample is partial, and not uniform, if the budget runs out. One that only just fits is uniform.
@@ -53,12 +55,15 @@
 
 With many ranges out at once:
 - A width of 0 is refused with a failure, even if there's nothing to draw.
-- Once any header has been read, ranges are offered until the width is full. The rest of a long record
-  comes before any new offset, and the earliest offset's comes first.
+- Once any header has been read, ranges are offered until the width is full, except as below. The rest
+  of a long record comes before any new offset, and the earliest offset's comes first.
 - If the budget is used up but ranges are still out, a caller's own loop is told to wait. It's only
   told that it's done once the sample is complete, or nothing is out and nothing more is affordable.
-- No new offset is tried once the replies in hand show `count` records or all of the source's, or
-  once a range hasn't fitted the budget. Earlier offsets may still be read further.
+- No new offset is tried once the replies in hand show `count` records, or once a range hasn't fitted
+  the budget. Earlier offsets may still be read further.
+- Nor is one tried while the replies may show all of the source's records: they show the first, and
+  the one after each that's whole. If a half-read record's end then shows that there's another, new
+  offsets go on.
 - A reply shows a record if it shows that record's start to be accepted, even without its end.
 - An offset isn't read further if its record is already in hand, or if earlier offsets are known to
   have that record, or to have `count` others.

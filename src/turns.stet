@@ -20,11 +20,12 @@ data Find { turn: Int, record: Record? }
 pub type Turns {
   pub readonly count: Size,  // How many records to draw.
   pub readonly drawn: Drawn = Drawn.new(),
-  pub readonly settled: Int = 0,  // Every turn before this one is settled.
-  estimator: Estimator = Estimator.new(),  // It covers just the settled turns.
+  pub readonly settled: Int = 0,                        // Every turn before this one is settled.
+  estimator: Estimator = Estimator.new(),               // It covers just the settled turns.
   glimpses: SortedMap<Int, Glimpse> = SortedMap.new(),  // By turn, for those that aren't settled.
-  finds: Map<Size, Find> = Map(),  // By the record's start.
-  covered_bytes: Int = 0,  // How much of the source the whole records take up, drawn or not.
+  finds: Map<Size, Find> = Map(),                       // By the record's start.
+  // The starts that no turn has accepted, of the first record and of those that follow a whole one.
+  missing: Set<Size> = Set.of([0]),
 }
   claim @glimpses.is_valid() and @settled >= 0 and @drawn.records.size <= @count
   claim every start, find in @finds {
@@ -62,6 +63,7 @@ pub fn Turns.add_glimpse(edit self, turn: Int, glimpse: Glimpse) {
   start = glimpse.start else return
   if @drawn.has(start) { return }
 
+  _ = @missing.swap_remove(start)
   edit find = @finds.get_or_insert(start, Find { turn, record: none })
   find.turn = min(find.turn, turn)
   @drop_surplus()
@@ -103,8 +105,9 @@ pub fn Turns.add_record(edit self, source: Source, take record: Record) {
 
   edit find = @finds.get(record.offset) else return
   if find.record is not none { return }
-  @covered_bytes += source.bytes_covered_by(record)
+  next = record.offset + source.bytes_covered_by(record)
   find.record = record
+  if next < source.size and not @drawn.has(next) and not @finds.has(next) { _ = @missing.add(next) }
 }
 
 // Settles each turn that has all its replies, up to the first that doesn't or a complete sample.
@@ -146,9 +149,11 @@ pub fn Turns.wants_rest(self, turn: Int, start: Size) -> Bool {
   @finds.get(start) is some(find) and find.turn == turn and find.record is none
 }
 
-// Whether the replies in hand show enough records, so that no new offset could be needed.
-pub fn Turns.shows_enough(self, source: Source) -> Bool {
-  @drawn.records.size + @finds.size >= @count or @covered_bytes == source.size
+// Whether the replies in hand show `count` records, or may show all of the source's. If none is
+// known to be missing, only the end of a half-read record can tell whether there's another. New
+// offsets would go on for as long as that reply is late, and might have nothing left to find.
+pub fn Turns.shows_enough(self) -> Bool {
+  @drawn.records.size + @finds.size >= @count or @missing.is_empty()
 }
 
 pub fn Turns.is_complete(self, source: Source) -> Bool {

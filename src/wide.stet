@@ -181,7 +181,7 @@ fn WideSampler.next_pending(edit self) -> Pending? {
     return Pending { range, turn: entry.key, probe: take entry.value.probe }
   }
 
-  if @has_run_out or @turns.shows_enough(@layout.rows) { return none }
+  if @has_run_out or @turns.shows_enough() { return none }
   range = @layout.real_range(@next_probe.next_range(@layout.rows))
   if not @charge(range) { return none }
   probe = replace(edit @next_probe, random_probe(@layout.rows, @plan.reach, edit @rng))
@@ -291,7 +291,11 @@ pub fn WideSampler.supply(edit self, request: Request, bytes: [u8]) fails NotOut
   }
 
   match verdict {
-    :needs_more(start) => _ = @half_read.put(turn, HalfRead { start, probe })
+    :needs_more(start) => {
+      // An importer's release proves the claim on `half_read` again, and this keeps that steady.
+      prove has_turn(probe, @layout.rows, @plan, turn)
+      _ = @half_read.put(turn, HalfRead { start, probe })
+    }
     :accepted(record) => {
       // The record is in view, so it would have been found above if it were short.
       prove every contents: [u8] {

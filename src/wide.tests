@@ -182,7 +182,11 @@ test "new offsets fill the width until there are enough records or a range hasn'
   var shown = Set<Size>(), whole = Set<Size>(), out = 0, was_refused = false
   _ = run(setup, 1 + extra_width, order, (before, event, sampler) => {
     if before.layout.wants_header() { return }
-    is_enough = shown.size >= setup.count or whole.size == scanned.size
+    is_one_missing = any at, record in scanned {
+      not shown.has(record.offset) and (at == 0 or whole.has(scanned[at - 1].offset))
+    }
+
+    is_enough = shown.size >= setup.count or not is_one_missing
     match event {
       :took(:read(_)) => {
         if sampler.next_turn > before.next_turn { expect not is_enough and not was_refused }
