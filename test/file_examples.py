@@ -1,11 +1,19 @@
 #!/usr/bin/env python3
 """The README's two file examples print the file's own bytes, or tell that they failed."""
 
+import random
+
 from support.programs import Project, example
 
+log = Project(example('io.open("access.log")')).build()
 csv = Project(example('io.open("orders.csv")')).build()
 
 HEADER = b"id,name,city,sum,state\n"
+
+
+def run_log(contents):
+    (log.folder / "access.log").write_bytes(contents)
+    return log.run()
 
 
 def run_csv(contents):
@@ -16,3 +24,19 @@ def run_csv(contents):
 latin_1 = HEADER + "00000,Renée,Köln,12.50,paid\n".encode("latin-1")
 done = run_csv(latin_1)
 assert (done.returncode, done.stdout) == (0, latin_1), done
+
+# Any byte but a newline can be anywhere in a line, and the last line may lack its newline.
+rng = random.Random(1)
+alphabet = [byte for byte in range(256) if byte != ord("\n")]
+for _ in range(50):
+    lines = [bytes(rng.choices(alphabet, k=rng.randint(20, 300))) for _ in range(rng.randint(1, 30))]
+    contents = b"\n".join(lines) + rng.choice([b"\n", b""])
+
+    done = run_log(contents)
+    *printed, total, end = done.stdout.split(b"\n")
+    assert sorted(printed) == sorted(b"%d: %s" % (contents.index(line), line) for line in lines)
+    assert (done.returncode, total, end) == (0, b"The file has exactly %d lines." % len(lines), b"")
+
+    done = run_csv(contents)
+    header, *rows, end = done.stdout.split(b"\n")
+    assert (done.returncode, header, sorted(rows), end) == (0, lines[0], sorted(lines[1:]), b"")
