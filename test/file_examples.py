@@ -3,7 +3,7 @@
 
 import random
 
-from support.programs import Project, example
+from support.programs import Project, assert_failed, example
 
 log = Project(example('io.open("access.log")')).build()
 csv = Project(example('io.open("orders.csv")')).build()
@@ -40,3 +40,11 @@ for _ in range(50):
     done = run_csv(contents)
     header, *rows, end = done.stdout.split(b"\n")
     assert (done.returncode, header, sorted(rows), end) == (0, lines[0], sorted(lines[1:]), b"")
+
+orders = [b"%05d,Renee,Koeln,12.50,paid\n" % number for number in range(3)]
+done = run_csv(HEADER + b"".join(orders))
+header, *rows = done.stdout.splitlines(keepends=True)
+assert (done.returncode, header, sorted(rows)) == (0, HEADER, orders), done
+
+assert_failed(run_csv(HEADER + b"".join(orders) + b"\n"), b"The row at 110 is too short.")
+assert_failed(run_csv(HEADER + (b"x" * 5006 + b"\n") * 2000), b"The budget ran out.")
