@@ -2,6 +2,7 @@
 """The README's two file examples print the file's own bytes, or tell that they failed."""
 
 import random
+from pathlib import Path
 
 from support.programs import Project, assert_failed, example
 
@@ -48,3 +49,24 @@ assert (done.returncode, header, sorted(rows)) == (0, HEADER, orders), done
 
 assert_failed(run_csv(HEADER + b"".join(orders) + b"\n"), b"The row at 110 is too short.")
 assert_failed(run_csv(HEADER + (b"x" * 5006 + b"\n") * 2000), b"The budget ran out.")
+
+# Whatever keeps either example from a uniform sample, a script can tell.
+for project, name, run in [(log, "access.log", run_log), (csv, "orders.csv", run_csv)]:
+    for _ in range(25):
+        rows = [b"x" * rng.randint(20, 100) + b"\n" for _ in range(rng.randint(0, 30))]
+        at = rng.randint(0, len(rows))
+        before, short = HEADER + b"".join(rows[:at]), b"x" * rng.randint(0, 19) + b"\n"
+        assert_failed(run(before + short + b"".join(rows[at:])), b" at %d is too short." % len(before))
+
+    # The budget runs out with many lines in hand, or with none.
+    for length, count in [(5006, 2000), (120_000_000, 1)]:
+        assert_failed(run(HEADER + (b"x" * length + b"\n") * count), b"The budget ran out.")
+
+    path = project.folder / name
+    path.unlink()
+    assert_failed(project.run(), name.encode())
+
+    # This gives its size as 0, and mustn't pass for an empty file.
+    if Path("/proc/cpuinfo").exists():
+        path.symlink_to("/proc/cpuinfo")
+        assert_failed(project.run(), name.encode())
