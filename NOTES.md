@@ -3,13 +3,6 @@
 ## Open questions
 - **Should the README's file examples draw from a log that's still growing?** We say no, as the demo
   does. A file that grew can't be told from one that was rewritten, so rule 13 has them fail.
-- **Does a short row in the bytes read for the header make the sample biased?** We say yes. The ticket
-  asks for the outcome of the source without its header, whose draw might never read that row, but
-  rule 5 covers any reply. That row is the one reported, as the first noticed. The ranges, rows and
-  total aren't affected.
-- **What if the budget runs out before the header's end?** The ticket says that every sample has the
-  header, but rule 3 comes first. We give what finishing early gives: a partial sample with no header,
-  no records and an unknown total, even for a count of 0.
 
 ## Rules that must always hold
 1. Every record that I get is whole, and is byte for byte what my source holds at its offset, even
@@ -78,6 +71,9 @@ With a header:
 - The first record is the header, even if it's empty or lacks its delimiter. An empty source has none.
 - A sample has the header's bytes, without the delimiter, whatever its outcome or count, once the
   replies have shown the header's end. Until then it's partial, with no records and an unknown total.
+- If the budget runs out before the header's end, the sample is that partial one, even for a count of 0.
+- A short row in the header's ranges makes the sample biased, even if a draw from the source without its
+  header wouldn't have read it. It's the one reported, and the ranges, rows and total aren't affected.
 - The header is read first, one range at a time at any width. The first range starts at 0 and is as
   large as the reach, as raised. Each later one doubles what has been read, or runs to the source's end.
 - Those ranges are charged to the budget. With what's left, the draw is that of the source with the
