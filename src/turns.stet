@@ -24,8 +24,9 @@ pub type Turns {
   estimator: Estimator = Estimator.new(),               // It covers just the settled turns.
   glimpses: SortedMap<Int, Glimpse> = SortedMap.new(),  // By turn, for those that aren't settled.
   finds: Map<Size, Find> = Map(),                       // By the record's start.
-  // The starts that no turn has accepted, of the first record and of those that follow a whole one.
-  missing: Set<Size> = Set.of([0]),
+  // The starts of the first record and of each that follows a whole one. They leave the front once
+  // a turn has accepted them, so this is only empty if no record is known to be missing.
+  known_starts: Deque<Size>,
 }
   claim @glimpses.is_valid() and @settled >= 0 and @drawn.records.size <= @count
   claim every start, find in @finds {
@@ -37,7 +38,11 @@ pub type Turns {
   }
   claim @estimator.has_share or @drawn.records.is_empty()
 
-pub fn Turns.new(count: Size) -> Turns { Turns { count } }
+pub fn Turns.new(count: Size) -> Turns {
+  var known_starts = Deque<Size>()
+  known_starts.push_back(0)
+  Turns { count, known_starts }
+}
 
 // Takes in what a turn's first range showed.
 pub fn Turns.add_glimpse(edit self, turn: Int, glimpse: Glimpse) {
@@ -63,10 +68,16 @@ pub fn Turns.add_glimpse(edit self, turn: Int, glimpse: Glimpse) {
   start = glimpse.start else return
   if @drawn.has(start) { return }
 
-  _ = @missing.swap_remove(start)
   edit find = @finds.get_or_insert(start, Find { turn, record: none })
   find.turn = min(find.turn, turn)
+  @drop_accepted_starts()
   @drop_surplus()
+}
+
+fn Turns.drop_accepted_starts(edit self) {
+  while @known_starts.first() is some(start) and (@drawn.has(start) or @finds.has(start)) {
+    _ = @known_starts.pop_front()
+  }
 }
 
 // Forgets the latest turns while they have more records than the sample will take.
@@ -107,7 +118,8 @@ pub fn Turns.add_record(edit self, source: Source, take record: Record) {
   if find.record is not none { return }
   next = record.offset + source.bytes_covered_by(record)
   find.record = record
-  if next < source.size and not @drawn.has(next) and not @finds.has(next) { _ = @missing.add(next) }
+  if next < source.size { @known_starts.push_back(next) }
+  @drop_accepted_starts()
 }
 
 // Settles each turn that has all its replies, up to the first that doesn't or a complete sample.
@@ -153,7 +165,7 @@ pub fn Turns.wants_rest(self, turn: Int, start: Size) -> Bool {
 // known to be missing, only the end of a half-read record can tell whether there's another. New
 // offsets would go on for as long as that reply is late, and might have nothing left to find.
 pub fn Turns.shows_enough(self) -> Bool {
-  @drawn.records.size + @finds.size >= @count or @missing.is_empty()
+  @drawn.records.size + @finds.size >= @count or @known_starts.is_empty()
 }
 
 pub fn Turns.is_complete(self, source: Source) -> Bool {
