@@ -1,33 +1,10 @@
 import sim
 import tasks
 import ./src/model { Delimiter, Piece }
-
-type Small = Int where 0 <= it <= 12
-
-const ample = Budget { reads: 10_000_000, bytes: 10_000_000_000 }
-
-fn lines(size: Size, min_length: Size) -> Source {
-  Source { size, delimiter: "\n".bytes, min_length }
+import ./tests/support/helpers {
+  Offline, Small, ample, any_sample, bytes_in, draw_from, draw_lines,
 }
-
-fn bytes_in(contents: [u8], range: Range) -> List<u8> {
-  contents[range.offset..range.offset + range.size]
-}
-
-fn draw_lines(contents: [u8], min_length: Size, plan: Plan) -> Outcome {
-  draw(lines(contents.size, min_length), plan, range => bytes_in(contents, range))
-}
-
-fn uniform_sample(take outcome: Outcome) -> Sample {
-  :uniform(sample) = outcome else panic("the sample isn't uniform")
-  sample
-}
-
-fn any_sample(take outcome: Outcome) -> Sample {
-  match outcome {
-    :uniform(sample) | :partial(sample) | :biased(sample, _) => sample
-  }
-}
+import ./tests/support/helpers { lines, lines_of_size, offline, uniform_sample }
 
 test "asking for too many draws every record once, including the first and the last" {
   contents = "first\nsame\n\nsame\nlast" + each("", "\n")
@@ -55,7 +32,7 @@ test "a sample is made of distinct records that a scan finds" (
   contents = model.assemble(pieces, delimiter)
   source = Source { size: contents.size, delimiter, min_length: 0 }
   plan = Plan { count, budget: ample, seed, reach }
-  sample = uniform_sample(draw(source, plan, range => bytes_in(contents, range)))
+  sample = uniform_sample(draw_from(contents, source, plan))
 
   scanned = model.scan(contents, delimiter)
   expect sample.records.size == min(count, scanned.size)
@@ -82,7 +59,7 @@ test "a seed draws the same records as it would from a scan, whatever the reach"
   shortest = model.scan(contents, delimiter).map(record => record.bytes.size).min() else 0
   source = Source { size: contents.size, delimiter, min_length: max(0, shortest - slack) }
   plan = Plan { count, budget: ample, seed, reach }
-  sample = uniform_sample(draw(source, plan, range => bytes_in(contents, range)))
+  sample = uniform_sample(draw_from(contents, source, plan))
   expect sample.records == model.sample(contents, source, count, seed)
 }
 
@@ -90,7 +67,7 @@ test "a record of a megabyte is drawn by the same seeds as from a scan, in a few
   contents = [1 << 20, 4096, 1000, 70_000].map(length => "x".repeat(length)).join("\n")
   plan = Plan { count: 4, budget: ample, seed: each(0..3) }
   var read_to = -1, follow_ups = 0, most_follow_ups = 0
-  outcome = draw(lines(contents.size, 1000), plan, range => {
+  outcome = draw(lines(contents, 1000), plan, range => {
     follow_ups = if range.offset == read_to { follow_ups + 1 } else { 0 }
     most_follow_ups = max(most_follow_ups, follow_ups)
     read_to = range.offset + range.size
@@ -98,7 +75,7 @@ test "a record of a megabyte is drawn by the same seeds as from a scan, in a few
   })
 
   expect uniform_sample(outcome).records
-    == model.sample(contents, lines(contents.size, 1000), plan.count, plan.seed)
+    == model.sample(contents, lines(contents, 1000), plan.count, plan.seed)
 
   // A first range has over 1,000 bytes, and doubling that 11 times covers a megabyte.
   expect most_follow_ups <= 11
@@ -108,7 +85,7 @@ test "a huge record is read once, however often it's hit" {
   contents = "{"x".repeat(100_000)}\n" + "{"y".repeat(1000)}\n".repeat(20)
   plan = Plan { count: 21, budget: ample, seed: each(0..3) }
   var times_read = 0
-  _ = draw(lines(contents.size, 1000), plan, range => {
+  _ = draw(lines(contents, 1000), plan, range => {
     holds_its_end = range.offset <= 100_000 < range.offset + range.size
     if holds_its_end and range.size > 10_000 { times_read += 1 }
     bytes_in(contents, range)
@@ -124,7 +101,7 @@ test "a last record of the minimum length is as likely as any other, even withou
   var tally = Map<Size, Int>()
   for seed in 0..3000 {
     plan = Plan { count: 1, budget: ample, seed }
-    sample = uniform_sample(draw(source, plan, range => bytes_in(contents, range)))
+    sample = uniform_sample(draw_from(contents, source, plan))
     tally.increment(sample.records[0].offset)
   }
 
@@ -156,7 +133,7 @@ test "a budget is kept to, and only cuts the sample short" (
   contents = "one\n{"long".repeat(50)}\nthree\nfour\n{"x".repeat(30)}"
   plan = Plan { count: 4, budget: Budget { reads, bytes }, seed, reach }
   var asked = List<Range>()
-  outcome = draw(lines(contents.size, 3), plan, range => {
+  outcome = draw(lines(contents, 3), plan, range => {
     asked.push(range)
     bytes_in(contents, range)
   })
@@ -212,7 +189,7 @@ test "a short record is found even if the delimiter before it is split between t
 test "uniformity stays withdrawn, and the draw goes on" {
   contents = "{"walrus\n".repeat(50)}\n{"walrus\n".repeat(50)}"
   var sampler =
-    Sampler.new(lines(contents.size, 6), Plan { count: 80, budget: ample, seed: 1, reach: 20 })
+    Sampler.new(lines(contents, 6), Plan { count: 80, budget: ample, seed: 1, reach: 20 })
   var has_shown_blank = false
   while sampler.next_range() is some(range) {
     expect ((copy sampler).finish() is :biased(_, _)) == has_shown_blank
@@ -235,7 +212,7 @@ test "a few records of one length are estimated rightly, whether or not the mini
   contents = List.filled(6, "fox").join("</record>")
   source = Source { size: contents.size, delimiter: "</record>".bytes, min_length: each(0, 3, 5) }
   plan = Plan { count: 2, budget: ample, seed: each(0..10) }
-  expect any_sample(draw(source, plan, range => bytes_in(contents, range))).total == :about(6)
+  expect any_sample(draw_from(contents, source, plan)).total == :about(6)
 }
 
 test "however early a draw stops, it has a total just when an offset was near a record's start" (
@@ -283,7 +260,7 @@ fn numbered_lines(range: Range) -> List<u8> {
 
 test "the largest source takes one read for each record, if all are of the minimum length" {
   plan = Plan { count: 1000, budget: Budget { reads: 1000, bytes: 513_000 }, seed: 1 }
-  sample = uniform_sample(draw(lines(1 << 56, 15), plan, numbered_lines))
+  sample = uniform_sample(draw(lines_of_size(1 << 56, 15), plan, numbered_lines))
   expect sample.total == :about(1 << 52)
   expect sample.records.all(record => record.bytes.parse_digits(16) == record.offset / 16)
   expect 450 <= sample.records.count(record => record.offset < 1 << 55) <= 550
@@ -291,7 +268,7 @@ test "the largest source takes one read for each record, if all are of the minim
 
 test "the largest source can have a header, with any reach" {
   most = 1 << 56
-  source = Source { ..lines(most, 15), has_header: true }
+  source = Source { ..lines_of_size(most, 15), has_header: true }
   plan = Plan { count: 1000, budget: Budget { reads: 1001, bytes: 513_256 }, seed: 1 }
   sample = uniform_sample(draw(source, plan, numbered_lines))
   expect sample.header == "000000000000000".bytes and sample.total == :about((1 << 52) - 1)
@@ -305,7 +282,7 @@ test "the largest source can have a header, with any reach" {
 test "ten thousand long records aren't estimated as about 1 when the budget runs out" {
   length = 1_000_000
   plan = Plan { count: 10, budget: Budget { ..ample, reads: 100 }, seed: 1 }
-  outcome = draw(lines(10_000 * length, 0), plan, range => {
+  outcome = draw(lines_of_size(10_000 * length, 0), plan, range => {
     List.filled_by(range.size, at => if (range.offset + at + 1) % length == 0 { '\n' } else { 'x' })
   })
 
@@ -316,11 +293,12 @@ test "the largest minimum and reach don't overflow" {
   most = 1 << 56
   plan = Plan { count: most, budget: Budget { reads: 9, bytes: most }, seed: 1, reach: most }
   expect draw_lines("a\nb", most, plan) is :biased(_, _)
-  expect Sampler.new(lines(most, most), plan).next_range() == Range { offset: 0, size: most }
+  expect Sampler.new(lines_of_size(most, most), plan).next_range()
+    == Range { offset: 0, size: most }
 }
 
 test "a reply of the wrong size is refused, and can be given again" {
-  var sampler = Sampler.new(lines(3, 3), Plan { count: 1, budget: ample, seed: 1 })
+  var sampler = Sampler.new(lines_of_size(3, 3), Plan { count: 1, budget: ample, seed: 1 })
   asked = Range { offset: 0, size: 3 }
   reply = each("", "ab", "abcd")
   expect sampler.supply(reply) fails WrongSize { asked: Range { offset: 0, size: 3 }, .. }
@@ -339,7 +317,7 @@ test "supplying bytes when no range is wanted is a panic" {
   )
   sim.allow_panics(1)
   expect tasks.isolated(() => {
-    var sampler = Sampler.new(lines(3, 3), plan)
+    var sampler = Sampler.new(lines_of_size(3, 3), plan)
     sampler.supply("abc")
   }) fails tasks.StopReport { reason: :panic, .. }
 }
@@ -366,12 +344,12 @@ test "replies that contradict each other cause no panic or overspending" (
   expect spent.reads <= 100 and spent.bytes <= 5000
 }
 
-data Offline {}
-
-fn offline(_range: Range) -> List<u8> { fail Offline {} }
-
 test "a reader's own failure reaches the caller" {
-  expect draw(lines(9, 1), Plan { count: 1, budget: ample, seed: 1 }, offline) fails Offline {}
+  expect draw(
+    lines_of_size(9, 1),
+    Plan { count: 1, budget: ample, seed: 1 },
+    offline,
+  ) fails Offline {}
 }
 
 test "a bad delimiter is refused before anything is read" {
@@ -400,7 +378,8 @@ test "after a header, the draw is that of the rows alone, with what's left of th
   front = model.header_ranges(contents.size, start, max(reach, min_length + delimiter.size))
   front_size = front.sum(range => range.size)
 
-  left = limits.map(((reads, bytes)) => Budget { reads, bytes }) else ample
+  left = limits.map(((reads, bytes)) => Budget { reads, bytes })
+    else Budget { reads: ample.reads - front.size, bytes: ample.bytes - front_size }
   plan = Plan { count, budget: left, seed, reach }
   var expected_ranges = copy front
   alone = draw(Source { size: contents.size - start, delimiter, min_length }, plan, range => {

@@ -7,10 +7,10 @@ from pathlib import Path
 sys.path.append(str(Path(__file__).resolve().parents[1] / "test"))
 
 from support.programs import Project
-from support.remote import WAYS, assert_sampled, draw, lines_of, program
+from support.remote import WAYS, assert_sampled, draw, program, version_of
 
 project = Project(program()).release()
-version = lines_of(b"a", '"only"')
+version = version_of(b"a", '"only"')
 for way in WAYS:
     done, _ = draw(project, way, lambda n: version)
     assert_sampled(done, version)

@@ -1,7 +1,6 @@
 import ./model { Delimiter, Piece }
 import ./probe { Probe }
-
-type Small = Int where 0 <= it <= 12
+import /tests/support/helpers { Small }
 
 test "if every offset is tried once, the estimate is the number of records" (
   pieces: List<Piece>,

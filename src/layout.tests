@@ -1,6 +1,5 @@
 import ./model { Delimiter, Piece }
-
-type Tiny = Int where 0 <= it <= 8
+import /tests/support/helpers { Tiny }
 
 test "a source that's empty, or isn't said to have a header, is all rows" {
   (size, has_header) = each((0, true), (9, false))

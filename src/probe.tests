@@ -1,6 +1,5 @@
 import ./model { Delimiter, Piece }
-
-type Small = Int where 0 <= it <= 12
+import /tests/support/helpers { Small }
 
 fn Probe.read_next(edit self, source: Source, contents: [u8]) {
   range = @next_range(source)

@@ -1,8 +1,7 @@
 // Generated draws, whose replies come in any order, against `draw` and against a plain scan.
 
 import ./model { Delimiter, Piece }
-
-type Tiny = Int where 0 <= it <= 8
+import /tests/support/helpers { Tiny, ample, any_sample, bytes_in, draw_from }
 
 // The minimum may be false. With no limit of its own, a part of the budget is ample.
 data Setup {
@@ -16,8 +15,6 @@ data Setup {
   max_bytes: u8?,
   seed: Int,
 }
-
-const no_limit = Budget { reads: 1 << 56, bytes: 1 << 56 }
 
 fn Setup.contents(self) -> List<u8> { model.assemble(@pieces, @kind.spelling.bytes) }
 
@@ -38,26 +35,21 @@ fn Setup.rows_start(self) -> Size { @rows().first()?.offset else @contents().siz
 
 fn Setup.plan(self) -> Plan {
   budget = Budget {
-    reads: @max_reads.map(reads => Int(reads)) else no_limit.reads,
-    bytes: @max_bytes.map(bytes => Int(bytes) * 4) else no_limit.bytes,
+    reads: @max_reads.map(reads => Int(reads)) else ample.reads,
+    bytes: @max_bytes.map(bytes => Int(bytes) * 4) else ample.bytes,
   }
 
   Plan { count: @count, budget, seed: @seed, reach: @reach }
 }
 
-fn slice_of(contents: [u8], range: Range) -> List<u8> {
-  contents[range.offset..range.offset + range.size]
-}
-
-fn Outcome.sample(self) -> Sample {
-  match self {
-    :uniform(sample) | :partial(sample) | :biased(sample, _) => sample
-  }
+// What one range at a time draws with an ample budget.
+fn Setup.full_sample(self) -> Sample {
+  any_sample(draw_from(@contents(), @source(), Plan { ..@plan(), budget: ample }))
 }
 
 // Takes ranges and answers them in a random order until it's told that it's done, and then answers
 // the rest. It calls `observe` with the sampler before and after each step or reply.
-fn run(
+fn run_in_any_order(
   setup: Setup,
   width: Size,
   order: Int,
@@ -76,7 +68,7 @@ fn run(
       expect not out.is_empty()
     } else {
       request = out.remove(rng.below(out.size))
-      sampler.supply(request, slice_of(contents, request.range))
+      sampler.supply(request, bytes_in(contents, request.range))
       observe(before, :answered(request), sampler)
     }
   }
@@ -89,20 +81,16 @@ test "in any order, a draw has the first of its seed's records, and all if it's 
   extra_width: Tiny,
   order: Int,
 ) {
-  contents = setup.contents()
-  full = draw(setup.source(), Plan { ..setup.plan(), budget: no_limit }, range => {
-    slice_of(contents, range)
-  }).sample()
-
-  _ = run(setup, 1 + extra_width, order, (_, event, sampler) => {
+  full = setup.full_sample()
+  _ = run_in_any_order(setup, 1 + extra_width, order, (_, event, sampler) => {
     outcome = (copy sampler).finish()
-    Sample { records, total, header, .. } = outcome.sample()
+    Sample { records, total, header, .. } = any_sample(outcome)
     is_complete = records.size == full.records.size and header == full.header
     expect header == full.header or (header is none and records == [] and total == :unknown)
     expect records == full.records[..records.size]
     if is_complete { expect total == full.total }
     if outcome is not :biased(_, _) { expect (outcome is :uniform(_)) == is_complete }
-    if event is :took(:done) and sampler.plan.budget == no_limit { expect is_complete }
+    if event is :took(:done) and sampler.plan.budget == ample { expect is_complete }
   })
 }
 
@@ -111,10 +99,10 @@ test "at width 1, the ranges and the outcome are those of draw" (setup: Setup) {
   var expected_ranges = List<Range>(), ranges = List<Range>()
   expected = draw(setup.source(), setup.plan(), range => {
     expected_ranges.push(range)
-    slice_of(contents, range)
+    bytes_in(contents, range)
   })
 
-  outcome = run(setup, 1, 0, (_, event, _) => {
+  outcome = run_in_any_order(setup, 1, 0, (_, event, _) => {
     if event is :took(:read(request)) { ranges.push(request.range) }
   })
 
@@ -128,7 +116,7 @@ test "every range is charged as it's handed out, within the budget and the width
 ) {
   budget = setup.plan().budget
   var spent = Budget { reads: 0, bytes: 0 }, out = 0
-  _ = run(setup, 1 + extra_width, order, (_, event, sampler) => {
+  _ = run_in_any_order(setup, 1 + extra_width, order, (_, event, sampler) => {
     match event {
       :took(:read(request)) => {
         expect request.range.size > 0
@@ -140,7 +128,7 @@ test "every range is charged as it's handed out, within the budget and the width
     }
 
     expect out <= 1 + extra_width and spent.reads <= budget.reads and spent.bytes <= budget.bytes
-    expect (copy sampler).finish().sample().spent == spent
+    expect any_sample((copy sampler).finish()).spent == spent
   })
 }
 
@@ -154,7 +142,7 @@ test "the first short record in the bytes read around any offset is reported" (
   start = setup.rows_start()
   short = setup.rows().filter(record => record.bytes.size < setup.min_length)
   var noticed: Record? = none
-  _ = run(setup, 1 + extra_width, order, (before, event, sampler) => {
+  _ = run_in_any_order(setup, 1 + extra_width, order, (before, event, sampler) => {
     if event is :answered(request) and noticed is none {
       is_for_header = request.range.offset < start
       from = if is_for_header { 0 } else { start + before.out[request.id].probe.window.start }
@@ -180,7 +168,7 @@ test "new offsets fill the width until there are enough records or a range hasn'
   start = setup.rows_start()
   scanned = setup.rows()
   var shown = Set<Size>(), whole = Set<Size>(), out = 0, was_refused = false
-  _ = run(setup, 1 + extra_width, order, (before, event, sampler) => {
+  _ = run_in_any_order(setup, 1 + extra_width, order, (before, event, sampler) => {
     if before.layout.wants_header() { return }
     is_one_missing = any at, record in scanned {
       not shown.has(record.offset) and (at == 0 or whole.has(scanned[at - 1].offset))
@@ -193,7 +181,7 @@ test "new offsets fill the width until there are enough records or a range hasn'
         out += 1
       }
       :took(_) => if out <= extra_width and not is_enough {
-        expect sampler.plan.budget != no_limit
+        expect sampler.plan.budget != ample
         was_refused = true
       }
       :answered(request) => {
@@ -218,18 +206,18 @@ test "new offsets fill the width until there are enough records or a range hasn'
 // wait.
 fn run_late(setup: Setup, reads: Size, width: Size, max_late: Size, order: Int) -> Sample {
   contents = setup.contents()
-  plan = Plan { ..setup.plan(), budget: Budget { ..no_limit, reads } }
+  plan = Plan { ..setup.plan(), budget: Budget { ..ample, reads } }
   var sampler = WideSampler.new(setup.source(), plan, width)
   var rng = random.new(order), late = List<Request>()
   loop {
     match sampler.next_step() {
       :read(request) if late.size < max_late and rng.chance(0.5) => late.push(request)
-      :read(request) => sampler.supply(request, slice_of(contents, request.range))
+      :read(request) => sampler.supply(request, bytes_in(contents, request.range))
       :wait => {
         request = late.remove(rng.below(late.size))
-        sampler.supply(request, slice_of(contents, request.range))
+        sampler.supply(request, bytes_in(contents, request.range))
       }
-      :done => return sampler.finish().sample()
+      :done => return any_sample(sampler.finish())
     }
   }
 }
@@ -240,16 +228,13 @@ test "however late some replies are, an ample budget is enough, and a larger one
   max_late: Tiny,
   order: Int,
 ) {
-  contents = setup.contents()
-  full = draw(setup.source(), Plan { ..setup.plan(), budget: no_limit }, range => {
-    slice_of(contents, range)
-  }).sample()
+  full = setup.full_sample()
 
   // That's enough to try every offset a hundred times.
-  ample = 100 * setup.source().offset_count()
-  sample = run_late(setup, ample, 1 + extra_width, max_late, order)
+  reads = 100 * setup.source().offset_count()
+  sample = run_late(setup, reads, 1 + extra_width, max_late, order)
   expect sample == Sample { ..full, spent: sample.spent }
-  expect run_late(setup, 2 * ample, 1 + extra_width, max_late, order) == sample
+  expect run_late(setup, 2 * reads, 1 + extra_width, max_late, order) == sample
 }
 
 test "a header's ranges go out first and one at a time, and it's given once they show its end" (
@@ -263,7 +248,7 @@ test "a header's ranges go out first and one at a time, and it's given once they
   expected = model.header_ranges(source.size, start, max(setup.reach, source.min_span()))
   header = model.scan(setup.contents(), source.delimiter).first().map(record => record.bytes)
   var taken = 0, answered = 0
-  _ = run(setup, 1 + extra_width, order, (_, event, sampler) => {
+  _ = run_in_any_order(setup, 1 + extra_width, order, (_, event, sampler) => {
     if answered < expected.size {
       match event {
         :took(:read(request)) => {
@@ -282,7 +267,7 @@ test "a header's ranges go out first and one at a time, and it's given once they
       expect request.range.offset >= start
     }
 
-    expect (copy sampler).finish().sample().header
+    expect any_sample((copy sampler).finish()).header
       == if answered == expected.size { header } else { none }
   })
 }
@@ -312,6 +297,6 @@ test "replies that contradict each other cause no panic, repeat or endless wait"
     }
   }
 
-  records = sampler.finish().sample().records
+  records = any_sample(sampler.finish()).records
   expect Set.of(records.map(record => record.offset)).size == records.size <= setup.count
 }

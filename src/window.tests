@@ -1,21 +1,21 @@
 import ./model { Delimiter, Piece }
 
 const text = "ab\r\ncde\r\nf"
-const lines = Source { size: text.size, delimiter: "\r\n".bytes, min_length: 1 }
+const crlf_source = Source { size: text.size, delimiter: "\r\n".bytes, min_length: 1 }
 
 fn part(start: Size, end: Size) -> Window { Window { start, bytes: text.bytes[start..end] } }
 
 test "the first and last records are bounded by the source's own ends" {
-  expect part(0, 4).record_start(lines, 1) == 0
-  expect part(6, 10).record_start(lines, each(9, 10, 11)) == 9
-  expect part(6, 10).record_length(lines, 9) == 1
+  expect part(0, 4).record_start(crlf_source, 1) == 0
+  expect part(6, 10).record_start(crlf_source, each(9, 10, 11)) == 9
+  expect part(6, 10).record_length(crlf_source, 9) == 1
 }
 
 test "half of a delimiter isn't taken for an edge" {
-  expect part(3, 8).record_start(lines, 5) is none
-  expect part(3, 8).record_length(lines, 4) is none
-  expect part(2, 9).record_start(lines, 5) == 4
-  expect part(2, 9).record_length(lines, 4) == 3
+  expect part(3, 8).record_start(crlf_source, 5) is none
+  expect part(3, 8).record_length(crlf_source, 4) is none
+  expect part(2, 9).record_start(crlf_source, 5) == 4
+  expect part(2, 9).record_length(crlf_source, 4) == 3
 }
 
 test "each offset leads to the record that a scan finds" (pieces: List<Piece>, kind: Delimiter) {

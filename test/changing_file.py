@@ -37,12 +37,12 @@ PROGRAMS = [
 ]
 
 
-def lines_of(letter, count):
+def file_of(letter, count):
     return (letter * 599 + b"\n") * count
 
 
-def run(project, path, change_at, changed):
-    path.write_bytes(lines_of(b"a", 20))
+def run_and_change(project, path, change_at, changed):
+    path.write_bytes(file_of(b"a", 20))
     os.utime(path, (0, 0))  # Otherwise both writes could fall in one tick of the clock.
     child = subprocess.Popen([project.program], cwd=project.folder, stdin=PIPE, stdout=PIPE, stderr=PIPE)
     for _ in range(change_at):
@@ -60,4 +60,5 @@ for name, main in PROGRAMS:
     assert main.count("(range.offset,") == 1
     project = Project(main.replace("(range.offset,", "(paused(range.offset),") + PAUSE).build()
     for change_at, count in product([0, 1, 7, 18], [0, 19, 20, 21]):
-        assert_failed(run(project, project.folder / name, change_at, lines_of(b"b", count)), b"changed")
+        done = run_and_change(project, project.folder / name, change_at, file_of(b"b", count))
+        assert_failed(done, b"changed")

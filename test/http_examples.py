@@ -4,10 +4,10 @@
 from itertools import product
 
 from support.programs import Project, assert_failed
-from support.remote import WAYS, assert_sampled, draw, lines_of, program
+from support.remote import WAYS, assert_sampled, draw, program, version_of
 
 project = Project(program()).build()
-old, new = lines_of(b"a", '"old"'), lines_of(b"b", '"new"')
+old, new = version_of(b"a", '"old"'), version_of(b"b", '"new"')
 
 for way in WAYS:
     done, last = draw(project, way, lambda n: old)
@@ -20,7 +20,7 @@ for way in WAYS:
     # size. A server that sends none can't be checked, but can still be drawn from.
     etags = ['"old"', '"new"', 'W/"old"', '"\xe9"', '"\xf6"', None]
     for first, later in product(etags, etags):
-        before, after = lines_of(b"a", first), lines_of(b"b", later)
+        before, after = version_of(b"a", first), version_of(b"b", later)
         if first == later:
             done, _ = draw(project, way, lambda n: before)
             assert_sampled(done, before)

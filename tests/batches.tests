@@ -1,12 +1,12 @@
 import dipstick { Budget, Outcome, Plan, Range, Record, WrongCount, WrongSize, ZeroWidth }
-import ./helpers {
-  ample, any_sample, bytes_in, digit_lines, digits, digits_with_short_line, four_digit_lines, fruit,
-  lines, plan_for,
+import ./support/helpers {
+  Offline, draw_lines, offline, ranges_at, uniform_sample, ample, any_sample, bytes_in, digit_lines,
+  digits, digits_with_short_line, four_digit_lines, fruit, lines, plan_for,
 }
 
-data Run { outcome: Outcome, batches: List<List<Range>> }
+data Batched { outcome: Outcome, batches: List<List<Range>> }
 
-fn run(contents: [u8], min_length: Size, plan: Plan, width: Size) -> Run {
+fn draw_batches(contents: [u8], min_length: Size, plan: Plan, width: Size) -> Batched {
   var batches = List<List<Range>>()
   outcome = dipstick.draw_in_batches(lines(contents, min_length), plan, width, ranges => {
     expect 1 <= ranges.size <= width
@@ -14,32 +14,28 @@ fn run(contents: [u8], min_length: Size, plan: Plan, width: Size) -> Run {
     ranges.map(range => bytes_in(contents, range))
   })
 
-  Run { outcome, batches }
-}
-
-fn first_ranges(offsets: [Size]) -> List<Range> {
-  offsets.map(offset => Range { offset, size: 513 })
+  Batched { outcome, batches }
 }
 
 test "four records take one batch of four ranges" {
-  Run { outcome, batches } = run(digits, 9, plan_for(4), 4)
-  expect batches == [first_ranges([6772, 4947, 5484, 3656])]
+  Batched { outcome, batches } = draw_batches(digits, 9, plan_for(4), 4)
+  expect batches == [ranges_at([6772, 4947, 5484, 3656], 513)]
   expect outcome == :uniform(four_digit_lines())
 }
 
 test "a batch stops at the first range that doesn't fit the budget" {
   plan = Plan { ..plan_for(10), budget: Budget { ..ample, bytes: 2000 } }
-  Run { outcome, batches } = run(digits, 9, plan, 8)
-  expect batches == [first_ranges([6772, 4947, 5484])]
+  Batched { outcome, batches } = draw_batches(digits, 9, plan, 8)
+  expect batches == [ranges_at([6772, 4947, 5484], 513)]
   expect outcome is :partial(sample) and sample.records == digit_lines([702, 520, 574])
   expect any_sample(outcome).spent == Budget { reads: 3, bytes: 1539 }
 }
 
 test "a short record in a range that wasn't needed withdraws uniformity" {
-  narrow = run(digits_with_short_line, 9, plan_for(1), 1).outcome
+  narrow = draw_batches(digits_with_short_line, 9, plan_for(1), 1).outcome
   expect narrow is :uniform(sample) and sample.records == digit_lines([702])
 
-  wide = run(digits_with_short_line, 9, plan_for(1), 4).outcome
+  wide = draw_batches(digits_with_short_line, 9, plan_for(1), 4).outcome
   :biased(sample, too_short) = wide else panic("the sample isn't biased")
   expect sample.records == digit_lines([702])
   expect too_short == Record { offset: 5210, bytes: "abcd".bytes }
@@ -47,7 +43,7 @@ test "a short record in a range that wasn't needed withdraws uniformity" {
 
 test "a batch may hold the same range several times" {
   (count, total) = each((3, dipstick.Total.about(8)), (20, :exactly(8)))
-  Run { outcome, batches } = run(fruit, 3, plan_for(count), 4)
+  Batched { outcome, batches } = draw_batches(fruit, 3, plan_for(count), 4)
   expect batches.all(batch => batch == List.filled(4, Range { offset: 0, size: 51 }))
 
   :uniform(sample) = outcome else panic("the sample isn't uniform")
@@ -57,14 +53,12 @@ test "a batch may hold the same range several times" {
 }
 
 // Draws a thousand lines one range at a time, and then at width 64, which has to give the same.
-fn compare_widths(lengths: [Int], min_length: Size, reads: Size, total: Size) -> Run {
+fn compare_widths(lengths: [Int], min_length: Size, reads: Size, total: Size) -> Batched {
   contents = lengths.map(length => "{"x".repeat(length)}\n").join("")
-  outcome =
-    dipstick.draw(lines(contents, min_length), plan_for(1000), range => bytes_in(contents, range))
-  :uniform(narrow) = outcome else panic("the sample isn't uniform")
+  narrow = uniform_sample(draw_lines(contents, min_length, plan_for(1000)))
   expect narrow.spent.reads == reads and narrow.total == :about(total)
 
-  wide = run(contents, min_length, plan_for(1000), 64)
+  wide = draw_batches(contents, min_length, plan_for(1000), 64)
   expect wide.outcome is :uniform(sample)
     and sample.records == narrow.records
     and sample.total == narrow.total
@@ -90,10 +84,10 @@ test "long records don't hold up the other offsets" {
 test "a draw that just fits at width 1 can be partial at a larger width" {
   // A record takes several reads, and other offsets spend the budget for the later ones.
   contents = "{"x".repeat(4999)}\n".repeat(100)
-  budget = any_sample(run(contents, 999, plan_for(1), 1).outcome).spent
+  budget = any_sample(draw_batches(contents, 999, plan_for(1), 1).outcome).spent
   plan = Plan { ..plan_for(1), budget }
-  expect run(contents, 999, plan, 1).outcome is :uniform(_)
-  expect run(contents, 999, plan, 4).outcome is :partial(_)
+  expect draw_batches(contents, 999, plan, 1).outcome is :uniform(_)
+  expect draw_batches(contents, 999, plan, 4).outcome is :partial(_)
 }
 
 test "the draw fails if the replies' number or sizes are wrong" {
@@ -112,17 +106,16 @@ test "the draw fails if the replies' number or sizes are wrong" {
   }) fails WrongSize { supplied: 512, .. }
 }
 
-data Offline {}
-
-fn offline(_ranges: [Range]) -> List<List<u8>> { fail Offline {} }
+fn all_offline(ranges: [Range]) -> List<List<u8>> { ranges.map(offline) }
 
 test "a reader's own failure reaches the caller" {
-  expect dipstick.draw_in_batches(lines(fruit, 3), plan_for(1), 4, offline) fails Offline {}
+  expect dipstick.draw_in_batches(lines(fruit, 3), plan_for(1), 4, all_offline) fails Offline {}
 }
 
 test "the reader isn't called for a width of 0, an empty source or a count of 0" {
-  expect dipstick.draw_in_batches(lines(fruit, 3), plan_for(1), 0, offline) fails ZeroWidth {}
+  expect dipstick.draw_in_batches(lines(fruit, 3), plan_for(1), 0, all_offline) fails ZeroWidth {}
 
   (contents, count) = each(("", 5), (fruit, 0))
-  expect dipstick.draw_in_batches(lines(contents, 3), plan_for(count), 4, offline) is :uniform(_)
+  expect dipstick.draw_in_batches(lines(contents, 3), plan_for(count), 4, all_offline)
+    is :uniform(_)
 }

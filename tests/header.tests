@@ -2,20 +2,20 @@
 
 import dipstick { Budget, NotOut, Outcome, Plan, Range, Record, Request, Sample, Sampler, Source }
 import dipstick { WideSampler, WrongSize }
-import ./helpers { ample, answer, any_sample, bytes_in, digits, digits_with_short_line }
-import ./helpers { four_digit_lines, fruit, lines, plan_for, take_ranges }
+import ./support/helpers { ample, answer, any_sample, bytes_in, digits, digits_with_short_line }
+import ./support/helpers { four_digit_lines, fruit, lines, plan_for, ranges_at, take_ranges }
 
 const ids = "id\n{digits}"
 const long_header = "h".repeat(1000)
 
-data Run { outcome: Outcome, ranges: List<Range> }
+data Narrow { outcome: Outcome, ranges: List<Range> }
 
 fn headed(contents: [u8], min_length: Size = 9) -> Source {
   Source { ..lines(contents, min_length), has_header: true }
 }
 
 // Draws one range at a time, which batches of width 1 have to match.
-fn run(contents: [u8], source: Source, plan: Plan) -> Run {
+fn draw_narrow(contents: [u8], source: Source, plan: Plan) -> Narrow {
   var ranges = List<Range>()
   outcome = dipstick.draw(source, plan, range => {
     ranges.push(range)
@@ -29,11 +29,7 @@ fn run(contents: [u8], source: Source, plan: Plan) -> Run {
   })
 
   expect batched_outcome == outcome and batched == ranges
-  Run { outcome, ranges }
-}
-
-fn ranges_at(offsets: [Size], size: Size) -> List<Range> {
-  offsets.map(offset => Range { offset, size })
+  Narrow { outcome, ranges }
 }
 
 fn row(offset: Size, text: Str) -> Record { Record { offset, bytes: text.bytes } }
@@ -57,19 +53,19 @@ fn without_header(reads: Size, bytes: Size) -> Outcome {
 }
 
 test "the header is read first, and isn't held to the minimum" {
-  Run { outcome, ranges } = run(ids, headed(ids), plan_for(4))
+  Narrow { outcome, ranges } = draw_narrow(ids, headed(ids), plan_for(4))
   expect ranges == ranges_at([0], 256) + ranges_at([6775, 4950, 5487, 3659], 513)
   expect outcome == :uniform(four_ids())
 }
 
 test "there's no header unless the source is said to have one" {
-  expect run(digits, lines(digits, 9), plan_for(4)).outcome == :uniform(four_digit_lines())
+  expect draw_narrow(digits, lines(digits, 9), plan_for(4)).outcome == :uniform(four_digit_lines())
   expect four_digit_lines().header is none
 }
 
 test "a row with the header's bytes is drawn, and the header isn't" {
   contents = "fig\n{fruit}"
-  Run { outcome, ranges } = run(contents, headed(contents, 3), plan_for(20))
+  Narrow { outcome, ranges } = draw_narrow(contents, headed(contents, 3), plan_for(20))
   expect ranges == ranges_at([0], 55) + ranges_at(List.filled(38, 4), 51)
 
   :uniform(sample) = outcome else panic("the sample isn't uniform")
@@ -89,7 +85,7 @@ test "a row with the header's bytes is drawn, and the header isn't" {
 test "the header's delimiter may be split between two ranges" {
   contents = "{long_header[..255]}\n{digits}".replace("\n", "\r\n")
   source = Source { ..headed(contents), delimiter: "\r\n".bytes }
-  Run { outcome, ranges } = run(contents, source, plan_for(2))
+  Narrow { outcome, ranges } = draw_narrow(contents, source, plan_for(2))
   expect ranges == ranges_at([0, 256], 256) + ranges_at([7732, 5724], 514)
 
   :uniform(sample) = outcome else panic("the sample isn't uniform")
@@ -99,7 +95,7 @@ test "the header's delimiter may be split between two ranges" {
 
 test "a long header is read in doubling ranges, even for a count of 0" {
   contents = "{long_header}\n{digits}"
-  Run { outcome, ranges } = run(contents, headed(contents), plan_for(0))
+  Narrow { outcome, ranges } = draw_narrow(contents, headed(contents), plan_for(0))
   expect ranges == ranges_at([0, 256], 256) + ranges_at([512], 512)
 
   spent = Budget { reads: 3, bytes: 1024 }
@@ -110,19 +106,19 @@ test "a long header is read in doubling ranges, even for a count of 0" {
 test "a source that's all header has exactly no rows" {
   (contents, header) = each(("id", "id"), ("id\n", "id"), ("\n", ""))
   spent = Budget { reads: 1, bytes: contents.size }
-  expect run(contents, headed(contents), plan_for(4)).outcome
+  expect draw_narrow(contents, headed(contents), plan_for(4)).outcome
     == :uniform(Sample { records: [], total: :exactly(0), spent, header: header.bytes })
 }
 
 test "an empty source has no header, and takes no read" {
   spent = Budget { reads: 0, bytes: 0 }
-  expect run("", headed(""), plan_for(4)).outcome
+  expect draw_narrow("", headed(""), plan_for(4)).outcome
     == :uniform(Sample { records: [], total: :exactly(0), spent, header: none })
 }
 
 test "a short row is named by its real offset" {
   contents = "id\n{digits_with_short_line}"
-  outcome = run(contents, headed(contents), plan_for(2)).outcome
+  outcome = draw_narrow(contents, headed(contents), plan_for(2)).outcome
   :biased(sample, too_short) = outcome else panic("the sample isn't biased")
   expect too_short == row(5213, "abcd") and sample.header == "id".bytes
   expect sample.records == four_ids().records[..2]
@@ -132,9 +128,9 @@ test "a short row that's only seen beside the header still withdraws uniformity"
   rows = "abcd\nabcd\n{digits[10..]}"
   contents = "id\n{rows}"
   count = each(0, 4)
-  expect run(rows, lines(rows, 9), plan_for(count)).outcome is :uniform(_)
+  expect draw_narrow(rows, lines(rows, 9), plan_for(count)).outcome is :uniform(_)
 
-  outcome = run(contents, headed(contents), plan_for(count)).outcome
+  outcome = draw_narrow(contents, headed(contents), plan_for(count)).outcome
   :biased(sample, too_short) = outcome else panic("the sample isn't biased")
   expect too_short == row(3, "abcd") and sample.header == "id".bytes
   expect sample.records == four_ids().records[..count]
@@ -149,12 +145,12 @@ test "the budget isn't exceeded for the sake of the header" {
   )
 
   plan = Plan { ..plan_for(each(0, 4)), budget }
-  expect run(contents, headed(contents), plan).outcome == without_header(reads, bytes)
+  expect draw_narrow(contents, headed(contents), plan).outcome == without_header(reads, bytes)
 }
 
 test "a partial sample has the header, and its rows get only what that left of the budget" {
   budget = each(Budget { ..ample, reads: 4 }, Budget { ..ample, bytes: 2307 })
-  expect run(ids, headed(ids), Plan { ..plan_for(4), budget }).outcome == :partial(Sample {
+  expect draw_narrow(ids, headed(ids), Plan { ..plan_for(4), budget }).outcome == :partial(Sample {
     ..four_ids(),
     records: four_ids().records[..3],
     spent: Budget { reads: 4, bytes: 1795 },

@@ -1,10 +1,10 @@
 import dipstick { BadDelimiter, Budget, NotOut, Plan, Range, Record, Request, Sample, Source }
 import dipstick { WideSampler, WrongSize, ZeroWidth }
 import random
-import ./helpers {
+import ./support/helpers {
   ample, answer, any_sample, bytes_in, digit_lines, digits, digits_with_short_line,
 }
-import ./helpers { four_digit_lines, fruit, lines, plan_for, take_ranges }
+import ./support/helpers { four_digit_lines, fruit, lines, plan_for, take_ranges }
 
 test "ranges are handed out until the width is full, and can be answered last to first" {
   var sampler = WideSampler.new(lines(digits, 9), plan_for(4), 4)

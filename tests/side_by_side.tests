@@ -3,7 +3,7 @@
 import dipstick { Outcome, Range, Request, WideSampler }
 import queue { Queue }
 import tasks
-import ./helpers { any_sample, bytes_in, digits, lines, plan_for }
+import ./support/helpers { any_sample, bytes_in, digits, draw_lines, lines, plan_for }
 
 const width = 16
 
@@ -62,7 +62,7 @@ test "reading side by side draws the same sample in a fraction of the time" {
 }
 
 test "the sample is the same however the reading tasks are scheduled" {
-  narrow = dipstick.draw(lines(digits, 9), plan_for(100), range => bytes_in(digits, range))
+  narrow = draw_lines(digits, 9, plan_for(100))
   simulate(() => {
     expect in_own_loop() is :uniform(wide) and wide.records == any_sample(narrow).records
   })

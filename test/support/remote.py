@@ -29,7 +29,7 @@ WAYS = ["batches", "streaming"]
 Version = namedtuple("Version", "contents etag")
 
 
-def lines_of(letter, etag):
+def version_of(letter, etag):
     return Version((letter * 999 + b"\n") * 1000, etag)
 
 

@@ -1,8 +1,12 @@
-// Sources and shorthands for the tests in this folder.
+// Sources and shorthands that the tests share.
 
 import dipstick { Budget, Outcome, Plan, Range, Record, Request, Sample, Source, WideSampler }
 
-pub const ample = Budget { reads: 10_000_000, bytes: 10_000_000_000 }
+pub type Small = Int where 0 <= it <= 12
+pub type Tiny = Int where 0 <= it <= 8
+
+// The largest budget that there can be.
+pub const ample = Budget { reads: 1 << 56, bytes: 1 << 56 }
 
 // A thousand lines, each of which is its own number in nine digits.
 pub const digits: Text = List.filled_by(1000, number => "{number.zero_pad(9)}\n").join("")
@@ -10,7 +14,11 @@ pub const digits_with_short_line: Text = "{digits[..5210]}abcd\nabcd\n{digits[52
 pub const fruit = "fig\nbanana\nkiwi\nwatermelon\nplum\napricot\ndate\ncherry"
 
 pub fn lines(contents: [u8], min_length: Size) -> Source {
-  Source { size: contents.size, delimiter: "\n".bytes, min_length }
+  lines_of_size(contents.size, min_length)
+}
+
+pub fn lines_of_size(size: Size, min_length: Size) -> Source {
+  Source { size, delimiter: "\n".bytes, min_length }
 }
 
 pub fn plan_for(count: Size) -> Plan { Plan { count, budget: ample, seed: 1 } }
@@ -18,6 +26,22 @@ pub fn plan_for(count: Size) -> Plan { Plan { count, budget: ample, seed: 1 } }
 pub fn bytes_in(contents: [u8], range: Range) -> List<u8> {
   contents[range.offset..range.offset + range.size]
 }
+
+pub fn ranges_at(offsets: [Size], size: Size) -> List<Range> {
+  offsets.map(offset => Range { offset, size })
+}
+
+pub fn draw_from(contents: [u8], source: Source, plan: Plan) -> Outcome {
+  dipstick.draw(source, plan, range => bytes_in(contents, range))
+}
+
+pub fn draw_lines(contents: [u8], min_length: Size, plan: Plan) -> Outcome {
+  draw_from(contents, lines(contents, min_length), plan)
+}
+
+pub data Offline {}
+
+pub fn offline(_range: Range) -> List<u8> { fail Offline {} }
 
 pub fn take_ranges(edit sampler: WideSampler) -> List<Request> {
   var requests = List<Request>()
@@ -46,4 +70,9 @@ pub fn any_sample(take outcome: Outcome) -> Sample {
   match outcome {
     :uniform(sample) | :partial(sample) | :biased(sample, _) => sample
   }
+}
+
+pub fn uniform_sample(take outcome: Outcome) -> Sample {
+  :uniform(sample) = outcome else panic("the sample isn't uniform")
+  sample
 }
