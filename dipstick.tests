@@ -1,10 +1,9 @@
 import sim
 import tasks
-import ./src/model { Delimiter, Piece }
-import ./tests/support/helpers {
-  Offline, Small, ample, any_sample, bytes_in, draw_from, draw_lines,
-}
+import ./tests/support/generated { Generated, Small }
+import ./tests/support/helpers { Offline, ample, any_sample, bytes_in, draw_from, draw_lines }
 import ./tests/support/helpers { lines, lines_of_size, offline, uniform_sample }
+import ./tests/support/model
 
 test "asking for too many draws every record once, including the first and the last" {
   contents = "first\nsame\n\nsame\nlast" + each("", "\n")
@@ -22,19 +21,17 @@ test "an empty source, or a count of 0, needs no reads" {
 }
 
 test "a sample is made of distinct records that a scan finds" (
-  pieces: List<Piece>,
-  kind: Delimiter,
+  input: Generated,
   count: Small,
   reach: Small,
   seed: Int,
 ) {
-  delimiter = kind.spelling.bytes
-  contents = model.assemble(pieces, delimiter)
-  source = Source { size: contents.size, delimiter, min_length: 0 }
+  contents = input.contents()
+  source = input.source(0)
   plan = Plan { count, budget: ample, seed, reach }
   sample = uniform_sample(draw_from(contents, source, plan))
 
-  scanned = model.scan(contents, delimiter)
+  scanned = input.records()
   expect sample.records.size == min(count, scanned.size)
   match sample.total {
     :exactly(total) => expect total == scanned.size and count >= total
@@ -47,17 +44,14 @@ test "a sample is made of distinct records that a scan finds" (
 }
 
 test "a seed draws the same records as it would from a scan, whatever the reach" (
-  pieces: List<Piece>,
-  kind: Delimiter,
+  input: Generated,
   count: Small,
   reach: Small,
   slack: Small,
   seed: Int,
 ) {
-  delimiter = kind.spelling.bytes
-  contents = model.assemble(pieces, delimiter)
-  shortest = model.scan(contents, delimiter).map(record => record.bytes.size).min() else 0
-  source = Source { size: contents.size, delimiter, min_length: max(0, shortest - slack) }
+  contents = input.contents()
+  source = input.honest_source(slack)
   plan = Plan { count, budget: ample, seed, reach }
   sample = uniform_sample(draw_from(contents, source, plan))
   expect sample.records == model.sample(contents, source, count, seed)
@@ -216,16 +210,16 @@ test "a few records of one length are estimated rightly, whether or not the mini
 }
 
 test "however early a draw stops, it has a total just when an offset was near a record's start" (
-  pieces: List<Piece>,
-  kind: Delimiter,
+  input: Generated,
   min_length: Small,
   reach: Small,
   seed: Int,
 ) {
-  delimiter = kind.spelling.bytes
-  contents = model.assemble(pieces + [:word], delimiter)
-  source = Source { size: contents.size, delimiter, min_length }
-  scanned = model.scan(contents, delimiter)
+  filled = input.with_word()
+  contents = filled.contents()
+  source = filled.source(min_length)
+  scanned = filled.records()
+  delimiter = source.delimiter
   full_reach = max(reach, min_length + delimiter.size)
 
   var sampler = Sampler.new(source, Plan { count: 2, budget: ample, seed, reach })
@@ -323,19 +317,17 @@ test "supplying bytes when no range is wanted is a panic" {
 }
 
 test "replies that contradict each other cause no panic or overspending" (
-  pieces: List<Piece>,
-  kind: Delimiter,
+  input: Generated,
   size: Size,
   has_header: Bool,
   min_length: Small,
   reach: Small,
   seed: Int,
 ) {
-  delimiter = kind.spelling.bytes
-  noise = model.assemble(pieces + [:word], delimiter)
+  noise = input.with_word().contents()
   plan = Plan { count: 20, budget: Budget { reads: 100, bytes: 5000 }, seed, reach }
   var spent = Budget { reads: 0, bytes: 0 }
-  _ = draw(Source { size, delimiter, min_length, has_header }, plan, range => {
+  _ = draw(Source { ..input.source(min_length, has_header), size }, plan, range => {
     spent.reads += 1
     spent.bytes += range.size
     List.filled_by(range.size, at => noise[(spent.bytes + at) % noise.size])
@@ -362,19 +354,18 @@ test "a bad delimiter is refused before anything is read" {
 }
 
 test "after a header, the draw is that of the rows alone, with what's left of the budget" (
-  pieces: List<Piece>,
-  kind: Delimiter,
+  input: Generated,
   min_length: Small,
   count: Small,
   reach: Small,
   limits: (u8, u8)?,
   seed: Int,
 ) {
-  delimiter = kind.spelling.bytes
-  contents = model.assemble(pieces, delimiter)
-  scanned = model.scan(contents, delimiter)
+  delimiter = input.delimiter()
+  contents = input.contents()
+  scanned = input.records()
   header = scanned.first() else return
-  start = scanned.get(1)?.offset else contents.size
+  start = input.second_start()
   front = model.header_ranges(contents.size, start, max(reach, min_length + delimiter.size))
   front_size = front.sum(range => range.size)
 
@@ -388,7 +379,7 @@ test "after a header, the draw is that of the rows alone, with what's left of th
   })
 
   budget = Budget { reads: left.reads + front.size, bytes: left.bytes + front_size }
-  source = Source { size: contents.size, delimiter, min_length, has_header: true }
+  source = input.source(min_length, has_header: true)
   var ranges = List<Range>()
   outcome = draw(source, Plan { ..plan, budget }, range => {
     ranges.push(range)

@@ -1,5 +1,4 @@
-import ./model { Delimiter, Piece }
-import /tests/support/helpers { Tiny }
+import /tests/support/generated { Generated, Tiny }
 
 test "a source that's empty, or isn't said to have a header, is all rows" {
   (size, has_header) = each((0, true), (9, false))
@@ -9,18 +8,17 @@ test "a source that's empty, or isn't said to have a header, is all rows" {
 }
 
 test "the header is a scan's first record, and is read in doubling ranges up to its end" (
-  pieces: List<Piece>,
-  kind: Delimiter,
+  input: Generated,
   min_length: Tiny,
   reach: Tiny,
 ) {
-  delimiter = kind.spelling.bytes
-  contents = model.assemble(pieces, delimiter)
-  scanned = model.scan(contents, delimiter)
+  delimiter = input.delimiter()
+  contents = input.contents()
+  scanned = input.records()
   header = scanned.first() else return
-  rows_start = scanned.get(1)?.offset else contents.size
+  rows_start = input.second_start()
 
-  var layout = Layout.new(Source { size: contents.size, delimiter, min_length, has_header: true })
+  var layout = Layout.new(input.source(min_length, has_header: true))
   var read_to = 0, too_short: Record? = none
   while layout.wants_header() {
     expect read_to < rows_start and layout.header is none and too_short is none

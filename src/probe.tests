@@ -1,5 +1,4 @@
-import ./model { Delimiter, Piece }
-import /tests/support/helpers { Small }
+import /tests/support/generated { Generated, Small }
 
 fn Probe.read_next(edit self, source: Source, contents: [u8]) {
   range = @next_range(source)
@@ -16,24 +15,19 @@ fn finished_probe(contents: [u8], source: Source, offset: Int, reach: Size) -> P
 }
 
 test "over all offsets, every record is accepted equally often" (
-  pieces: List<Piece>,
-  kind: Delimiter,
+  input: Generated,
   reach: Small,
   slack: Small,
 ) {
-  delimiter = kind.spelling.bytes
-  contents = model.assemble(pieces, delimiter)
-  records = model.scan(contents, delimiter)
-  shortest = records.map(record => record.bytes.size).min() else 0
-  source = Source { size: contents.size, delimiter, min_length: max(0, shortest - slack) }
-
+  contents = input.contents()
+  source = input.honest_source(slack)
   var accepted = List<Record>()
   for offset in 0..source.offset_count() {
     verdict = finished_probe(contents, source, offset, reach).verdict(source)
     if verdict is :accepted(record) { accepted.push(record) }
   }
 
-  expect accepted == records.flat_map(record => List.filled(source.min_span(), record))
+  expect accepted == input.records().flat_map(record => List.filled(source.min_span(), record))
 }
 
 test "an offset deep in a huge record is rejected after one small read" {
@@ -45,14 +39,12 @@ test "an offset deep in a huge record is rejected after one small read" {
 }
 
 test "over all offsets, the shares add up to the number of records, even if the promise is false" (
-  pieces: List<Piece>,
-  kind: Delimiter,
+  input: Generated,
   reach: Small,
   min_length: Small,
 ) {
-  delimiter = kind.spelling.bytes
-  contents = model.assemble(pieces, delimiter)
-  source = Source { size: contents.size, delimiter, min_length }
+  contents = input.contents()
+  source = input.source(min_length)
   var shares = 0.0
   for offset in 0..source.offset_count() {
     var probe = Probe.new(source, offset, reach)
@@ -60,5 +52,5 @@ test "over all offsets, the shares add up to the number of records, even if the 
     shares += probe.share(source) else 0.0
   }
 
-  expect (shares - F64(model.scan(contents, delimiter).size)).abs() < 1e-9
+  expect (shares - F64(input.records().size)).abs() < 1e-9
 }

@@ -1,12 +1,12 @@
 // Generated draws, whose replies come in any order, against `draw` and against a plain scan.
 
-import ./model { Delimiter, Piece }
-import /tests/support/helpers { Tiny, ample, any_sample, bytes_in, draw_from }
+import /tests/support/generated { Generated, Tiny }
+import /tests/support/helpers { ample, any_sample, bytes_in, draw_from }
+import /tests/support/model
 
 // The minimum may be false. With no limit of its own, a part of the budget is ample.
 data Setup {
-  pieces: List<Piece>,
-  kind: Delimiter,
+  input: Generated,
   has_header: Bool,
   min_length: Tiny,
   count: Tiny,
@@ -16,19 +16,12 @@ data Setup {
   seed: Int,
 }
 
-fn Setup.contents(self) -> List<u8> { model.assemble(@pieces, @kind.spelling.bytes) }
+fn Setup.contents(self) -> List<u8> { @input.contents() }
 
-fn Setup.source(self) -> Source {
-  Source {
-    size: @contents().size,
-    delimiter: @kind.spelling.bytes,
-    min_length: @min_length,
-    has_header: @has_header,
-  }
-}
+fn Setup.source(self) -> Source { @input.source(@min_length, @has_header) }
 
 fn Setup.rows(self) -> List<Record> {
-  model.scan(@contents(), @kind.spelling).filter(record => record.offset > 0 or not @has_header)
+  @input.records().filter(record => record.offset > 0 or not @has_header)
 }
 
 fn Setup.rows_start(self) -> Size { @rows().first()?.offset else @contents().size }
@@ -138,7 +131,7 @@ test "the first short record in the bytes read around any offset is reported" (
   order: Int,
 ) {
   contents = setup.contents()
-  gap = setup.kind.spelling.size
+  gap = setup.input.delimiter().size
   start = setup.rows_start()
   short = setup.rows().filter(record => record.bytes.size < setup.min_length)
   var noticed: Record? = none
@@ -164,7 +157,7 @@ test "new offsets fill the width until there are enough records or a range hasn'
   order: Int,
 ) {
   contents = setup.contents()
-  gap = setup.kind.spelling.size
+  gap = setup.input.delimiter().size
   start = setup.rows_start()
   scanned = setup.rows()
   var shown = Set<Size>(), whole = Set<Size>(), out = 0, was_refused = false
@@ -246,7 +239,7 @@ test "a header's ranges go out first and one at a time, and it's given once they
   source = setup.source()
   start = setup.rows_start()
   expected = model.header_ranges(source.size, start, max(setup.reach, source.min_span()))
-  header = model.scan(setup.contents(), source.delimiter).first().map(record => record.bytes)
+  header = setup.input.records().first().map(record => record.bytes)
   var taken = 0, answered = 0
   _ = run_in_any_order(setup, 1 + extra_width, order, (_, event, sampler) => {
     if answered < expected.size {
@@ -278,7 +271,7 @@ test "replies that contradict each other cause no panic, repeat or endless wait"
   extra_width: Tiny,
   order: Int,
 ) {
-  noise = setup.contents() + "walrus".bytes
+  noise = setup.input.with_word().contents()
   plan = Plan { ..setup.plan(), budget: Budget { reads: 100, bytes: 5000 } }
   var sampler = WideSampler.new(Source { ..setup.source(), size }, plan, 1 + extra_width)
   var rng = random.new(order), out = List<Request>()

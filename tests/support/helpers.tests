@@ -2,9 +2,6 @@
 
 import dipstick { Budget, Outcome, Plan, Range, Record, Request, Sample, Source, WideSampler }
 
-pub type Small = Int where 0 <= it <= 12
-pub type Tiny = Int where 0 <= it <= 8
-
 // The largest budget that there can be.
 pub const ample = Budget { reads: 1 << 56, bytes: 1 << 56 }
 

@@ -1,7 +1,7 @@
 // A plain version for tests to compare with, which scans the whole source from its first byte.
 
 import random
-import ./source { Range, Record, Source }
+import /src/source { Range, Record, Source }
 
 pub fn scan(contents: [u8], delimiter: [u8]) -> List<Record> {
   var records = List<Record>(), offset = 0
@@ -37,28 +37,4 @@ pub fn header_ranges(size: Size, rows_start: Size, first_size: Size) -> List<Ran
   }
 
   ranges
-}
-
-pub table Delimiter | spelling: Str {
-  newline           | "\n"
-  crlf              | "\r\n"
-  doubled           | "xx;"
-}
-
-// Generated sources are made of these, so that they're full of delimiters and near misses.
-pub type Piece = delimiter | head_of_delimiter | tail_of_delimiter | byte(u8) | word
-
-pub fn assemble(pieces: [Piece], delimiter: [u8]) -> List<u8> {
-  var contents = List<u8>()
-  for piece in pieces {
-    match piece {
-      :delimiter => contents.extend(delimiter)
-      :head_of_delimiter => contents.extend(delimiter[..delimiter.size - 1])
-      :tail_of_delimiter => contents.extend(delimiter[1..])
-      :byte(byte) => contents.push(byte)
-      :word => contents.extend("walrus")
-    }
-  }
-
-  contents
 }
