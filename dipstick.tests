@@ -1,9 +1,11 @@
 import sim
 import tasks
-import ./tests/support/generated { Generated, Small }
-import ./tests/support/helpers { Offline, ample, any_sample, bytes_in, draw_from, draw_lines }
-import ./tests/support/helpers { lines, lines_of_size, offline, uniform_sample }
-import ./tests/support/model
+import /tests/support/generated { Generated, Small }
+import /tests/support/helpers {
+  Offline, ample, any_sample, bytes_in, draw_from, draw_lines, lines, lines_of_size, offline,
+  uniform_sample,
+}
+import /tests/support/model
 
 test "asking for too many draws every record once, including the first and the last" {
   contents = "first\nsame\n\nsame\nlast" + each("", "\n")

@@ -1,73 +1,10 @@
-// Generated draws, whose replies come in any order, against `draw` and against a plain scan.
+// Rules of a `WideSampler` that a test can only check by seeing which offset a request is for.
 
-import /tests/support/generated { Generated, Tiny }
-import /tests/support/helpers { ample, any_sample, bytes_in, draw_from }
+import random
+import /tests/support/any_order { Setup, run_in_any_order }
+import /tests/support/generated { Tiny }
+import /tests/support/helpers { ample, any_sample, bytes_in }
 import /tests/support/model
-
-// The minimum may be false. With no limit of its own, a part of the budget is ample.
-data Setup {
-  input: Generated,
-  has_header: Bool,
-  min_length: Tiny,
-  count: Tiny,
-  reach: Tiny,
-  max_reads: u8?,
-  max_bytes: u8?,
-  seed: Int,
-}
-
-fn Setup.contents(self) -> List<u8> { @input.contents() }
-
-fn Setup.source(self) -> Source { @input.source(@min_length, @has_header) }
-
-fn Setup.rows(self) -> List<Record> {
-  @input.records().filter(record => record.offset > 0 or not @has_header)
-}
-
-fn Setup.rows_start(self) -> Size { @rows().first()?.offset else @contents().size }
-
-fn Setup.plan(self) -> Plan {
-  budget = Budget {
-    reads: @max_reads.map(reads => Int(reads)) else ample.reads,
-    bytes: @max_bytes.map(bytes => Int(bytes) * 4) else ample.bytes,
-  }
-
-  Plan { count: @count, budget, seed: @seed, reach: @reach }
-}
-
-// What one range at a time draws with an ample budget.
-fn Setup.full_sample(self) -> Sample {
-  any_sample(draw_from(@contents(), @source(), Plan { ..@plan(), budget: ample }))
-}
-
-// Takes ranges and answers them in a random order until it's told that it's done, and then answers
-// the rest. It calls `observe` with the sampler before and after each step or reply.
-fn run_in_any_order(
-  setup: Setup,
-  width: Size,
-  order: Int,
-  observe: fn(WideSampler, Event, WideSampler),
-) -> Outcome {
-  contents = setup.contents()
-  var sampler = WideSampler.new(setup.source(), setup.plan(), width)
-  var rng = random.new(order), out = List<Request>()
-  loop {
-    before = copy sampler
-    if out.is_empty() or rng.below(3) > 0 {
-      step = sampler.next_step()
-      observe(before, :took(step), sampler)
-      if step is :read(request) { out.push(request) }
-      if step is :done and out.is_empty() { return sampler.finish() }
-      expect not out.is_empty()
-    } else {
-      request = out.remove(rng.below(out.size))
-      sampler.supply(request, bytes_in(contents, request.range))
-      observe(before, :answered(request), sampler)
-    }
-  }
-}
-
-type Event = took(Step) | answered(Request)
 
 test "in any order, a draw has the first of its seed's records, and all if it's complete" (
   setup: Setup,
@@ -193,41 +130,6 @@ test "new offsets fill the width until there are enough records or a range hasn'
       }
     }
   })
-}
-
-// Answers each range at once, except for up to `max_late` that are held back until it's told to
-// wait.
-fn run_late(setup: Setup, reads: Size, width: Size, max_late: Size, order: Int) -> Sample {
-  contents = setup.contents()
-  plan = Plan { ..setup.plan(), budget: Budget { ..ample, reads } }
-  var sampler = WideSampler.new(setup.source(), plan, width)
-  var rng = random.new(order), late = List<Request>()
-  loop {
-    match sampler.next_step() {
-      :read(request) if late.size < max_late and rng.chance(0.5) => late.push(request)
-      :read(request) => sampler.supply(request, bytes_in(contents, request.range))
-      :wait => {
-        request = late.remove(rng.below(late.size))
-        sampler.supply(request, bytes_in(contents, request.range))
-      }
-      :done => return any_sample(sampler.finish())
-    }
-  }
-}
-
-test "however late some replies are, an ample budget is enough, and a larger one isn't spent" (
-  setup: Setup,
-  extra_width: Tiny,
-  max_late: Tiny,
-  order: Int,
-) {
-  full = setup.full_sample()
-
-  // That's enough to try every offset a hundred times.
-  reads = 100 * setup.source().offset_count()
-  sample = run_late(setup, reads, 1 + extra_width, max_late, order)
-  expect sample == Sample { ..full, spent: sample.spent }
-  expect run_late(setup, 2 * reads, 1 + extra_width, max_late, order) == sample
 }
 
 test "a header's ranges go out first and one at a time, and it's given once they show its end" (

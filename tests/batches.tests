@@ -1,7 +1,7 @@
-import dipstick { Budget, Outcome, Plan, Range, Record, WrongCount, WrongSize, ZeroWidth }
+import dipstick { Budget, Outcome, Plan, Range, Record, Total, WrongCount, WrongSize, ZeroWidth }
 import ./support/helpers {
-  Offline, draw_lines, offline, ranges_at, uniform_sample, ample, any_sample, bytes_in, digit_lines,
-  digits, digits_with_short_line, four_digit_lines, fruit, lines, plan_for,
+  Offline, ample, any_sample, bytes_in, digit_lines, digits, digits_with_short_line, draw_lines,
+  four_digit_lines, fruit, lines, offline, plan_for, ranges_at, uniform_sample,
 }
 
 data Batched { outcome: Outcome, batches: List<List<Range>> }
@@ -42,7 +42,7 @@ test "a short record in a range that wasn't needed withdraws uniformity" {
 }
 
 test "a batch may hold the same range several times" {
-  (count, total) = each((3, dipstick.Total.about(8)), (20, :exactly(8)))
+  (count, total) = each((3, Total.about(8)), (20, :exactly(8)))
   Batched { outcome, batches } = draw_batches(fruit, 3, plan_for(count), 4)
   expect batches.all(batch => batch == List.filled(4, Range { offset: 0, size: 51 }))
 

@@ -1,9 +1,13 @@
 // Sources that have a header.
 
-import dipstick { Budget, NotOut, Outcome, Plan, Range, Record, Request, Sample, Sampler, Source }
-import dipstick { WideSampler, WrongSize }
-import ./support/helpers { ample, answer, any_sample, bytes_in, digits, digits_with_short_line }
-import ./support/helpers { four_digit_lines, fruit, lines, plan_for, ranges_at, take_ranges }
+import dipstick {
+  Budget, NotOut, Outcome, Plan, Range, Record, Request, Sample, Sampler, Source, WideSampler,
+  WrongSize,
+}
+import ./support/helpers {
+  ample, answer, any_sample, bytes_in, digits, digits_with_short_line, four_digit_lines, fruit,
+  lines, plan_for, ranges_at, take_ranges,
+}
 
 const ids = "id\n{digits}"
 const long_header = "h".repeat(1000)

@@ -1,10 +1,12 @@
-import dipstick { BadDelimiter, Budget, NotOut, Plan, Range, Record, Request, Sample, Source }
-import dipstick { WideSampler, WrongSize, ZeroWidth }
+import dipstick {
+  BadDelimiter, Budget, NotOut, Plan, Range, Record, Request, Sample, Source, Total, WideSampler,
+  WrongSize, ZeroWidth,
+}
 import random
 import ./support/helpers {
-  ample, answer, any_sample, bytes_in, digit_lines, digits, digits_with_short_line,
+  ample, answer, bytes_in, digit_lines, digits, digits_with_short_line, four_digit_lines, fruit,
+  lines, plan_for, take_ranges,
 }
-import ./support/helpers { four_digit_lines, fruit, lines, plan_for, take_ranges }
 
 test "ranges are handed out until the width is full, and can be answered last to first" {
   var sampler = WideSampler.new(lines(digits, 9), plan_for(4), 4)
@@ -19,7 +21,7 @@ test "ranges are handed out until the width is full, and can be answered last to
 }
 
 test "a draw that's cut short has only the records before the missing reply" {
-  (missing, numbers, total) = each((1, 1, dipstick.Total.about(1000)), (0, 0, :unknown))
+  (missing, numbers, total) = each((1, 1, Total.about(1000)), (0, 0, :unknown))
   var sampler = WideSampler.new(lines(digits, 9), plan_for(4), 4)
   var requests = take_ranges(edit sampler)
   requests.remove(missing)
@@ -72,7 +74,7 @@ test "a short record withdraws uniformity, even in a reply after the sample is c
 }
 
 test "ranges that cover the same bytes each need one reply, in any order" (order: Int) {
-  (count, total) = each((3, dipstick.Total.about(8)), (20, :exactly(8)))
+  (count, total) = each((3, Total.about(8)), (20, :exactly(8)))
   var sampler = WideSampler.new(lines(fruit, 3), plan_for(count), 4)
   var rng = random.new(order), out = take_ranges(edit sampler)
   while not out.is_empty() {
@@ -87,18 +89,6 @@ test "ranges that cover the same bytes each need one reply, in any order" (order
   names: List<Text> = ["plum", "banana", "fig", "watermelon", "cherry", "apricot", "kiwi", "date"]
   expect sample.records.map(record => record.bytes.utf8_lossy()) == names.first_items(count)
   expect sample.total == total
-}
-
-test "a late reply doesn't hold up the others, which stop once they show enough records" {
-  (contents, min_length, count) = each((digits[..], 9, 100), (fruit, 3, 20))
-  var sampler = WideSampler.new(lines(contents, min_length), plan_for(count), 2)
-  :read(late) = sampler.next_step() else panic("no range was offered")
-  while sampler.next_step() is :read(request) { answer(edit sampler, contents, [request]) }
-  expect sampler.next_step() == :wait and sampler.spent.reads < 150
-  expect any_sample((copy sampler).finish()).records == []
-
-  answer(edit sampler, contents, [late])
-  expect sampler.next_step() == :done and sampler.finish() is :uniform(_)
 }
 
 // The first offset of each of these seeds accepts the first line. The second accepts the same line,

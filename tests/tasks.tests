@@ -1,4 +1,5 @@
-// The README's two ways to read side by side, against a source that takes time to answer.
+// Draws whose ranges are read by several tasks at once, on a simulated clock and scheduler.
+// README.md's own examples are run by the scripts in test/, which can't control either.
 
 import dipstick { Outcome, Range, Request, WideSampler }
 import queue { Queue }
