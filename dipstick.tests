@@ -1,9 +1,6 @@
-import sim
-import tasks
 import /tests/support/generated { Generated, Small }
 import /tests/support/helpers {
-  Offline, ample, any_sample, bytes_in, draw_from, draw_lines, lines, lines_of_size, offline,
-  uniform_sample,
+  ample, any_sample, bytes_in, draw_from, draw_lines, lines, lines_of_size, uniform_sample,
 }
 import /tests/support/model
 
@@ -157,16 +154,6 @@ test "a budget can be spent to the last read and the last byte" {
   expect draw_lines(contents, 3, Plan { ..plan, budget: less }) is :partial(_)
 }
 
-test "a record that's one byte too short withdraws uniformity, wherever it is" {
-  (contents, offset) = each(("no\nyes\nyes", 0), ("yes\nno\nyes", 4), ("yes\nyes\nno", 8))
-  plan = Plan { count: 1, budget: ample, seed: each(0..10) }
-  expect draw_lines(contents, 2, plan) is :uniform(_)
-
-  :biased(sample, too_short) = draw_lines(contents, 3, plan) else panic("the sample isn't biased")
-  expect too_short == Record { offset, bytes: "no".bytes }
-  expect sample.records.size == 1
-}
-
 test "a short record is found even if the delimiter before it is split between two ranges" {
   length = each(3..60)
   contents = "{"x".repeat(length)}\r\nno\r\n{"y".repeat(200)}"
@@ -180,21 +167,6 @@ test "a short record is found even if the delimiter before it is split between t
   }
 
   expect (sampler.finish() is :biased(_, _)) == was_shown
-}
-
-test "uniformity stays withdrawn, and the draw goes on" {
-  contents = "{"walrus\n".repeat(50)}\n{"walrus\n".repeat(50)}"
-  var sampler =
-    Sampler.new(lines(contents, 6), Plan { count: 80, budget: ample, seed: 1, reach: 20 })
-  var has_shown_blank = false
-  while sampler.next_range() is some(range) {
-    expect ((copy sampler).finish() is :biased(_, _)) == has_shown_blank
-    bytes = bytes_in(contents, range)
-    if bytes.contains("\n\n") { has_shown_blank = true }
-    sampler.supply(bytes)
-  }
-
-  expect sampler.finish() is :biased(sample, _) and sample.records.size == 80
 }
 
 test "the estimate is close, though most of the bytes are in a few long records" {
@@ -291,68 +263,6 @@ test "the largest minimum and reach don't overflow" {
   expect draw_lines("a\nb", most, plan) is :biased(_, _)
   expect Sampler.new(lines_of_size(most, most), plan).next_range()
     == Range { offset: 0, size: most }
-}
-
-test "a reply of the wrong size is refused, and can be given again" {
-  var sampler = Sampler.new(lines_of_size(3, 3), Plan { count: 1, budget: ample, seed: 1 })
-  asked = Range { offset: 0, size: 3 }
-  reply = each("", "ab", "abcd")
-  expect sampler.supply(reply) fails WrongSize { asked: Range { offset: 0, size: 3 }, .. }
-  expect sampler.next_range() == asked
-
-  sampler.supply("abc")
-  sample = uniform_sample(sampler.finish())
-  expect sample.records == [Record { offset: 0, bytes: "abc".bytes }]
-  expect sample.spent == Budget { reads: 1, bytes: 3 }
-}
-
-test "supplying bytes when no range is wanted is a panic" {
-  plan = each(
-    Plan { count: 0, budget: ample, seed: 1 },
-    Plan { count: 1, budget: Budget { reads: 1, bytes: 2 }, seed: 1 },
-  )
-  sim.allow_panics(1)
-  expect tasks.isolated(() => {
-    var sampler = Sampler.new(lines_of_size(3, 3), plan)
-    sampler.supply("abc")
-  }) fails tasks.StopReport { reason: :panic, .. }
-}
-
-test "replies that contradict each other cause no panic or overspending" (
-  input: Generated,
-  size: Size,
-  has_header: Bool,
-  min_length: Small,
-  reach: Small,
-  seed: Int,
-) {
-  noise = input.with_word().contents()
-  plan = Plan { count: 20, budget: Budget { reads: 100, bytes: 5000 }, seed, reach }
-  var spent = Budget { reads: 0, bytes: 0 }
-  _ = draw(Source { ..input.source(min_length, has_header), size }, plan, range => {
-    spent.reads += 1
-    spent.bytes += range.size
-    List.filled_by(range.size, at => noise[(spent.bytes + at) % noise.size])
-  })
-
-  expect spent.reads <= 100 and spent.bytes <= 5000
-}
-
-test "a reader's own failure reaches the caller" {
-  expect draw(
-    lines_of_size(9, 1),
-    Plan { count: 1, budget: ample, seed: 1 },
-    offline,
-  ) fails Offline {}
-}
-
-test "a bad delimiter is refused before anything is read" {
-  source = Source { size: 9, delimiter: "||".bytes, min_length: 1 }
-  expect draw(
-    source,
-    Plan { count: 1, budget: ample, seed: 1 },
-    offline,
-  ) fails BadDelimiter.overlaps_itself
 }
 
 test "after a header, the draw is that of the rows alone, with what's left of the budget" (

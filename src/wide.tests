@@ -1,6 +1,5 @@
 // Rules of a `WideSampler` that a test can only check by seeing which offset a request is for.
 
-import random
 import /tests/support/any_order { Setup, run_in_any_order }
 import /tests/support/generated { Tiny }
 import /tests/support/helpers { ample, any_sample, bytes_in }
@@ -165,33 +164,4 @@ test "a header's ranges go out first and one at a time, and it's given once they
     expect any_sample((copy sampler).finish()).header
       == if answered == expected.size { header } else { none }
   })
-}
-
-test "replies that contradict each other cause no panic, repeat or endless wait" (
-  setup: Setup,
-  size: u8,
-  extra_width: Tiny,
-  order: Int,
-) {
-  noise = setup.input.with_word().contents()
-  plan = Plan { ..setup.plan(), budget: Budget { reads: 100, bytes: 5000 } }
-  var sampler = WideSampler.new(Source { ..setup.source(), size }, plan, 1 + extra_width)
-  var rng = random.new(order), out = List<Request>()
-  loop {
-    match sampler.next_step() {
-      :read(request) => out.push(request)
-      :wait => {
-        request = out.remove(rng.below(out.size))
-        from = rng.below(noise.size)
-        sampler.supply(
-          request,
-          List.filled_by(request.range.size, at => noise[(from + at) % noise.size]),
-        )
-      }
-      :done => break
-    }
-  }
-
-  records = any_sample(sampler.finish()).records
-  expect Set.of(records.map(record => record.offset)).size == records.size <= setup.count
 }

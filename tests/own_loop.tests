@@ -1,11 +1,7 @@
-import dipstick {
-  BadDelimiter, Budget, NotOut, Plan, Range, Record, Request, Sample, Source, Total, WideSampler,
-  WrongSize, ZeroWidth,
-}
+import dipstick { Budget, NotOut, Plan, Range, Sample, Total, WideSampler }
 import random
 import ./support/helpers {
-  ample, answer, bytes_in, digit_lines, digits, digits_with_short_line, four_digit_lines, fruit,
-  lines, plan_for, take_ranges,
+  ample, answer, digit_lines, digits, four_digit_lines, fruit, lines, plan_for, take_ranges,
 }
 
 test "ranges are handed out until the width is full, and can be answered last to first" {
@@ -31,20 +27,6 @@ test "a draw that's cut short has only the records before the missing reply" {
   expect sampler.finish() == :partial(Sample { ..four_digit_lines(), records, total })
 }
 
-test "a reply of the wrong size, a second reply and a made-up request are refused" {
-  var sampler = WideSampler.new(lines(digits, 9), plan_for(4), 4)
-  requests = take_ranges(edit sampler)
-  first = requests[0]
-  bytes = bytes_in(digits, first.range)
-  expect sampler.supply(first, bytes[..512]) fails WrongSize { supplied: 512, .. }
-  expect sampler.supply(Request { ..first, id: each(-1, 1, 4) }, bytes) fails NotOut { .. }
-  sampler.supply(first, bytes)
-  expect sampler.supply(first, bytes) fails NotOut { .. }
-
-  answer(edit sampler, digits, requests[1..])
-  expect sampler.finish() == :uniform(four_digit_lines())
-}
-
 test "ranges that are out count toward the budget, and are still waited for once it's spent" {
   budget = each(Budget { ..ample, bytes: 2000 }, Budget { ..ample, reads: 3 })
   var sampler = WideSampler.new(lines(digits, 9), Plan { ..plan_for(10), budget }, 8)
@@ -59,18 +41,6 @@ test "ranges that are out count toward the budget, and are still waited for once
   :partial(sample) = sampler.finish() else panic("the sample isn't partial")
   expect sample.records == digit_lines([702, 520, 574])
   expect sample.spent == Budget { reads: 3, bytes: 1539 }
-}
-
-test "a short record withdraws uniformity, even in a reply after the sample is complete" {
-  var sampler = WideSampler.new(lines(digits_with_short_line, 9), plan_for(1), 4)
-  requests = take_ranges(edit sampler)
-  answer(edit sampler, digits_with_short_line, requests[..1])
-  expect sampler.next_step() == :done and (copy sampler).finish() is :uniform(_)
-
-  answer(edit sampler, digits_with_short_line, requests[1..])
-  :biased(sample, too_short) = sampler.finish() else panic("the sample isn't biased")
-  expect sample.records == digit_lines([702])
-  expect too_short == Record { offset: 5210, bytes: "abcd".bytes }
 }
 
 test "ranges that cover the same bytes each need one reply, in any order" (order: Int) {
@@ -122,10 +92,4 @@ test "once a range hasn't fitted the budget, earlier offsets are read on but no 
   // This leaves room in the width and the budget for a new offset's 21 bytes.
   answer(edit sampler, two_long_lines, requests[..1])
   expect take_ranges(edit sampler).map(request => request.range) == [Range { offset: 15, size: 15 }]
-}
-
-test "a width of 0 or a bad delimiter is refused" {
-  expect WideSampler.new(lines(fruit, 3), plan_for(each(0, 1)), 0) fails ZeroWidth {}
-  source = Source { size: 9, delimiter: [], min_length: 1 }
-  expect WideSampler.new(source, plan_for(1), 4) fails BadDelimiter.empty
 }

@@ -73,3 +73,16 @@ pub fn uniform_sample(take outcome: Outcome) -> Sample {
   :uniform(sample) = outcome else panic("the sample isn't uniform")
   sample
 }
+
+pub data Batched { outcome: Outcome, batches: List<List<Range>> }
+
+pub fn draw_batches(contents: [u8], min_length: Size, plan: Plan, width: Size) -> Batched {
+  var batches = List<List<Range>>()
+  outcome = dipstick.draw_in_batches(lines(contents, min_length), plan, width, ranges => {
+    expect 1 <= ranges.size <= width
+    batches.push(ranges)
+    ranges.map(range => bytes_in(contents, range))
+  })
+
+  Batched { outcome, batches }
+}
