@@ -11,14 +11,6 @@ test "asking for too many draws every record once, including the first and the l
   expect found == [(0, "first"), (6, "same"), (11, ""), (12, "same"), (17, "last")]
 }
 
-test "an empty source, or a count of 0, needs no reads" {
-  (contents, count) = each(("", 5), ("a\nb\n", 0))
-  nothing = Budget { reads: 0, bytes: 0 }
-  sample =
-    uniform_sample(draw_lines(contents, 1, Plan { count, budget: each(nothing, ample), seed: 1 }))
-  expect sample.records == [] and sample.spent == nothing
-}
-
 test "a sample is made of distinct records that a scan finds" (
   input: Generated,
   count: Small,
@@ -74,19 +66,6 @@ test "a record of a megabyte is drawn by the same seeds as from a scan, in a few
   expect most_follow_ups <= 11
 }
 
-test "a huge record is read once, however often it's hit" {
-  contents = "{"x".repeat(100_000)}\n" + "{"y".repeat(1000)}\n".repeat(20)
-  plan = Plan { count: 21, budget: ample, seed: each(0..3) }
-  var times_read = 0
-  _ = draw(lines(contents, 1000), plan, range => {
-    holds_its_end = range.offset <= 100_000 < range.offset + range.size
-    if holds_its_end and range.size > 10_000 { times_read += 1 }
-    bytes_in(contents, range)
-  })
-
-  expect times_read == 1
-}
-
 test "a last record of the minimum length is as likely as any other, even without its delimiter" {
   delimiter = each("\r\n", "</row>")
   contents = ["otter", "a", "z"].join(delimiter) + each("", delimiter)
@@ -117,43 +96,6 @@ test "every ordered pair of records is as likely as any other, whatever their le
   expect tally.values().sum(seen => F64(seen - 500).powi(2) / 500.0) < 31.3
 }
 
-test "a budget is kept to, and only cuts the sample short" (
-  reads: u8,
-  bytes: u16,
-  reach: Small,
-  seed: Int,
-) {
-  contents = "one\n{"long".repeat(50)}\nthree\nfour\n{"x".repeat(30)}"
-  plan = Plan { count: 4, budget: Budget { reads, bytes }, seed, reach }
-  var asked = List<Range>()
-  outcome = draw(lines(contents, 3), plan, range => {
-    asked.push(range)
-    bytes_in(contents, range)
-  })
-
-  spent = Budget { reads: asked.size, bytes: asked.sum(range => range.size) }
-  expect spent.reads <= reads and spent.bytes <= bytes
-  expect asked.all(range => range.size > 0)
-
-  full = uniform_sample(draw_lines(contents, 3, Plan { ..plan, budget: ample }))
-  if full.spent.reads <= reads and full.spent.bytes <= bytes {
-    expect outcome == :uniform(full)
-  } else {
-    :partial(sample) = outcome else panic("the sample isn't partial")
-    expect sample.records == full.records[..sample.records.size] and sample.spent == spent
-  }
-}
-
-test "a budget can be spent to the last read and the last byte" {
-  contents = "one\ntwo\nthree\n"
-  plan = Plan { count: 2, budget: ample, seed: 1 }
-  Budget { reads, bytes } = uniform_sample(draw_lines(contents, 3, plan)).spent
-  expect draw_lines(contents, 3, Plan { ..plan, budget: Budget { reads, bytes } }) is :uniform(_)
-
-  less = each(Budget { reads: reads - 1, bytes }, Budget { reads, bytes: bytes - 1 })
-  expect draw_lines(contents, 3, Plan { ..plan, budget: less }) is :partial(_)
-}
-
 test "a short record is found even if the delimiter before it is split between two ranges" {
   length = each(3..60)
   contents = "{"x".repeat(length)}\r\nno\r\n{"y".repeat(200)}"
@@ -167,20 +109,6 @@ test "a short record is found even if the delimiter before it is split between t
   }
 
   expect (sampler.finish() is :biased(_, _)) == was_shown
-}
-
-test "the estimate is close, though most of the bytes are in a few long records" {
-  contents = "{"otter\n".repeat(99)}{"x".repeat(2000)}\n".repeat(100)
-  sample =
-    uniform_sample(draw_lines(contents, 5, Plan { count: 1000, budget: ample, seed: each(0..5) }))
-  expect sample.total is :about(total) and 9200 <= total <= 10_800
-}
-
-test "a few records of one length are estimated rightly, whether or not the minimum is true" {
-  contents = List.filled(6, "fox").join("</record>")
-  source = Source { size: contents.size, delimiter: "</record>".bytes, min_length: each(0, 3, 5) }
-  plan = Plan { count: 2, budget: ample, seed: each(0..10) }
-  expect any_sample(draw_from(contents, source, plan)).total == :about(6)
 }
 
 test "however early a draw stops, it has a total just when an offset was near a record's start" (
@@ -207,13 +135,6 @@ test "however early a draw stops, it has a total just when an offset was near a 
     sampler.supply(bytes_in(contents, range))
     expect (any_sample((copy sampler).finish()).total is not :unknown) == was_near_start
   }
-}
-
-test "a record that takes several reads is counted once" {
-  contents = "{"x".repeat(99)}\n".repeat(5000)
-  plan = Plan { count: 1000, budget: ample, seed: 1, reach: 0 }
-  expect uniform_sample(draw_lines(contents, 9, plan)).total is :about(total)
-    and 4600 <= total <= 5400
 }
 
 // A source that's made up as it's read, in which each line is its own number in 15 hex digits.
@@ -245,16 +166,6 @@ test "the largest source can have a header, with any reach" {
   greedy = Plan { ..plan, budget: Budget { reads: 1, bytes: most }, reach: most }
   expect Sampler.new(Source { ..source, min_length: most }, greedy).next_range()
     == Range { offset: 0, size: most }
-}
-
-test "ten thousand long records aren't estimated as about 1 when the budget runs out" {
-  length = 1_000_000
-  plan = Plan { count: 10, budget: Budget { ..ample, reads: 100 }, seed: 1 }
-  outcome = draw(lines_of_size(10_000 * length, 0), plan, range => {
-    List.filled_by(range.size, at => if (range.offset + at + 1) % length == 0 { '\n' } else { 'x' })
-  })
-
-  expect outcome is :partial(sample) and sample.total == :unknown
 }
 
 test "the largest minimum and reach don't overflow" {

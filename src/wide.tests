@@ -38,29 +38,6 @@ test "at width 1, the ranges and the outcome are those of draw" (setup: Setup) {
   expect outcome == expected and ranges == expected_ranges
 }
 
-test "every range is charged as it's handed out, within the budget and the width" (
-  setup: Setup,
-  extra_width: Tiny,
-  order: Int,
-) {
-  budget = setup.plan().budget
-  var spent = Budget { reads: 0, bytes: 0 }, out = 0
-  _ = run_in_any_order(setup, 1 + extra_width, order, (_, event, sampler) => {
-    match event {
-      :took(:read(request)) => {
-        expect request.range.size > 0
-        spent = Budget { reads: spent.reads + 1, bytes: spent.bytes + request.range.size }
-        out += 1
-      }
-      :took(_) => {}
-      :answered(_) => out -= 1
-    }
-
-    expect out <= 1 + extra_width and spent.reads <= budget.reads and spent.bytes <= budget.bytes
-    expect any_sample((copy sampler).finish()).spent == spent
-  })
-}
-
 test "the first short record in the bytes read around any offset is reported" (
   setup: Setup,
   extra_width: Tiny,

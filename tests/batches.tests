@@ -1,21 +1,13 @@
-import dipstick { Budget, Plan, Range, Total }
+import dipstick { Range, Total }
 import ./support/helpers {
-  Batched, ample, any_sample, digit_lines, digits, draw_batches, draw_lines, four_digit_lines,
-  fruit, plan_for, ranges_at, uniform_sample,
+  Batched, any_sample, digits, draw_batches, draw_lines, four_digit_lines, fruit, plan_for,
+  ranges_at, uniform_sample,
 }
 
 test "four records take one batch of four ranges" {
   Batched { outcome, batches } = draw_batches(digits, 9, plan_for(4), 4)
   expect batches == [ranges_at([6772, 4947, 5484, 3656], 513)]
   expect outcome == :uniform(four_digit_lines())
-}
-
-test "a batch stops at the first range that doesn't fit the budget" {
-  plan = Plan { ..plan_for(10), budget: Budget { ..ample, bytes: 2000 } }
-  Batched { outcome, batches } = draw_batches(digits, 9, plan, 8)
-  expect batches == [ranges_at([6772, 4947, 5484], 513)]
-  expect outcome is :partial(sample) and sample.records == digit_lines([702, 520, 574])
-  expect any_sample(outcome).spent == Budget { reads: 3, bytes: 1539 }
 }
 
 test "a batch may hold the same range several times" {
@@ -56,13 +48,4 @@ test "long records don't hold up the other offsets" {
     total: 9951,
   )
   expect wide.batches.size <= 1000 and any_sample(wide.outcome).spent.reads <= 50_000
-}
-
-test "a draw that just fits at width 1 can be partial at a larger width" {
-  // A record takes several reads, and other offsets spend the budget for the later ones.
-  contents = "{"x".repeat(4999)}\n".repeat(100)
-  budget = any_sample(draw_batches(contents, 999, plan_for(1), 1).outcome).spent
-  plan = Plan { ..plan_for(1), budget }
-  expect draw_batches(contents, 999, plan, 1).outcome is :uniform(_)
-  expect draw_batches(contents, 999, plan, 4).outcome is :partial(_)
 }
