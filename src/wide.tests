@@ -2,41 +2,7 @@
 
 import /tests/support/any_order { Setup, run_in_any_order }
 import /tests/support/generated { Tiny }
-import /tests/support/helpers { ample, any_sample, bytes_in }
-import /tests/support/model
-
-test "in any order, a draw has the first of its seed's records, and all if it's complete" (
-  setup: Setup,
-  extra_width: Tiny,
-  order: Int,
-) {
-  full = setup.full_sample()
-  _ = run_in_any_order(setup, 1 + extra_width, order, (_, event, sampler) => {
-    outcome = (copy sampler).finish()
-    Sample { records, total, header, .. } = any_sample(outcome)
-    is_complete = records.size == full.records.size and header == full.header
-    expect header == full.header or (header is none and records == [] and total == :unknown)
-    expect records == full.records[..records.size]
-    if is_complete { expect total == full.total }
-    if outcome is not :biased(_, _) { expect (outcome is :uniform(_)) == is_complete }
-    if event is :took(:done) and sampler.plan.budget == ample { expect is_complete }
-  })
-}
-
-test "at width 1, the ranges and the outcome are those of draw" (setup: Setup) {
-  contents = setup.contents()
-  var expected_ranges = List<Range>(), ranges = List<Range>()
-  expected = draw(setup.source(), setup.plan(), range => {
-    expected_ranges.push(range)
-    bytes_in(contents, range)
-  })
-
-  outcome = run_in_any_order(setup, 1, 0, (_, event, _) => {
-    if event is :took(:read(request)) { ranges.push(request.range) }
-  })
-
-  expect outcome == expected and ranges == expected_ranges
-}
+import /tests/support/helpers { ample }
 
 test "the first short record in the bytes read around any offset is reported" (
   setup: Setup,
@@ -105,40 +71,5 @@ test "new offsets fill the width until there are enough records or a range hasn'
         out -= 1
       }
     }
-  })
-}
-
-test "a header's ranges go out first and one at a time, and it's given once they show its end" (
-  drawn_setup: Setup,
-  extra_width: Tiny,
-  order: Int,
-) {
-  setup = Setup { ..drawn_setup, has_header: true }
-  source = setup.source()
-  start = setup.rows_start()
-  expected = model.header_ranges(source.size, start, max(setup.reach, source.min_span()))
-  header = setup.input.records().first().map(record => record.bytes)
-  var taken = 0, answered = 0
-  _ = run_in_any_order(setup, 1 + extra_width, order, (_, event, sampler) => {
-    if answered < expected.size {
-      match event {
-        :took(:read(request)) => {
-          expect taken == answered and request.range == expected[taken]
-          taken += 1
-        }
-        :took(:wait) => expect taken > answered
-        :took(:done) => {
-          Budget { reads, bytes } = setup.plan().budget
-          expect taken == answered
-          expect taken == reads or expected[..taken + 1].sum(range => range.size) > bytes
-        }
-        :answered(_) => answered += 1
-      }
-    } else if event is :took(:read(request)) {
-      expect request.range.offset >= start
-    }
-
-    expect any_sample((copy sampler).finish()).header
-      == if answered == expected.size { header } else { none }
   })
 }

@@ -4,10 +4,13 @@ import dipstick {
   Budget, NotOut, Outcome, Plan, Range, Record, Request, Sample, Sampler, Source, WideSampler,
   WrongSize,
 }
+import ./support/any_order { Setup, run_in_any_order }
+import ./support/generated { Generated, Small, Tiny }
 import ./support/helpers {
   ample, answer, any_sample, bytes_in, digits, digits_with_short_line, four_digit_lines, fruit,
   lines, plan_for, ranges_at, take_ranges,
 }
+import ./support/model
 
 const ids = "id\n{digits}"
 const long_header = "h".repeat(1000)
@@ -223,4 +226,102 @@ test "a header's range takes one reply of the right size, like any other" {
 
   answer(edit sampler, ids, requests.reversed())
   expect sampler.next_step() == :done and sampler.finish() == :uniform(four_ids())
+}
+
+test "after a header, the draw is that of the rows alone, with what's left of the budget" (
+  input: Generated,
+  min_length: Small,
+  count: Small,
+  reach: Small,
+  limits: (u8, u8)?,
+  seed: Int,
+) {
+  delimiter = input.delimiter()
+  contents = input.contents()
+  scanned = input.records()
+  header = scanned.first() else return
+  start = input.second_start()
+  front = model.header_ranges(contents.size, start, max(reach, min_length + delimiter.size))
+  front_size = front.sum(range => range.size)
+
+  left = limits.map(((reads, bytes)) => Budget { reads, bytes })
+    else Budget { reads: ample.reads - front.size, bytes: ample.bytes - front_size }
+  plan = Plan { count, budget: left, seed, reach }
+  var expected_ranges = copy front
+  alone = dipstick.draw(
+    Source { size: contents.size - start, delimiter, min_length },
+    plan,
+    range => {
+      expected_ranges.push(Range { ..range, offset: start + range.offset })
+      bytes_in(contents[start..], range)
+    },
+  )
+
+  budget = Budget { reads: left.reads + front.size, bytes: left.bytes + front_size }
+  source = input.source(min_length, has_header: true)
+  var ranges = List<Range>()
+  outcome = dipstick.draw(source, Plan { ..plan, budget }, range => {
+    ranges.push(range)
+    bytes_in(contents, range)
+  })
+
+  expect ranges == expected_ranges
+  sample = Sample {
+    records: any_sample(alone).records.map(row => Record { ..row, offset: start + row.offset }),
+    total: any_sample(alone).total,
+    spent: Budget { reads: ranges.size, bytes: ranges.sum(range => range.size) },
+    header: header.bytes,
+  }
+
+  // A short row in the header's ranges is the one thing that the rows alone might not have shown.
+  beside_header = scanned[1..].first_where(row => {
+    row.bytes.size < min_length
+      and min(contents.size, row.offset + row.bytes.size + delimiter.size) <= front_size
+  })
+
+  if beside_header is some(row) {
+    expect outcome == :biased(sample, row)
+  } else {
+    match alone {
+      :uniform(_) => expect outcome == :uniform(sample)
+      :partial(_) => expect outcome == :partial(sample)
+      :biased(_, row) =>
+        expect outcome == :biased(sample, Record { ..row, offset: start + row.offset })
+    }
+  }
+}
+
+test "a header's ranges go out first and one at a time, and it's given once they show its end" (
+  drawn_setup: Setup,
+  extra_width: Tiny,
+  order: Int,
+) {
+  setup = Setup { ..drawn_setup, has_header: true }
+  source = setup.source()
+  start = setup.rows_start()
+  expected = model.header_ranges(source.size, start, max(setup.reach, source.min_span()))
+  header = setup.input.records().first().map(record => record.bytes)
+  var taken = 0, answered = 0
+  _ = run_in_any_order(setup, 1 + extra_width, order, (_, event, sampler) => {
+    if answered < expected.size {
+      match event {
+        :took(:read(request)) => {
+          expect taken == answered and request.range == expected[taken]
+          taken += 1
+        }
+        :took(:wait) => expect taken > answered
+        :took(:done) => {
+          Budget { reads, bytes } = setup.plan().budget
+          expect taken == answered
+          expect taken == reads or expected[..taken + 1].sum(range => range.size) > bytes
+        }
+        :answered(_) => answered += 1
+      }
+    } else if event is :took(:read(request)) {
+      expect request.range.offset >= start
+    }
+
+    expect any_sample((copy sampler).finish()).header
+      == if answered == expected.size { header } else { none }
+  })
 }
