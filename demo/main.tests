@@ -1,4 +1,4 @@
-import server/scenarios { CommandResult, run_command, write_file }
+import server/scenarios { CommandResult, run_command, start_command, write_file }
 
 test "it prints each line after its offset" with scenarios {
   scenarios.run(main, autostart: false, () => {
@@ -7,6 +7,31 @@ test "it prints each line after its offset" with scenarios {
     expect result.exit_code == 0
     expect result.stdout.lines().sorted() == ["0\theron", "11\ttern", "6\tgull"]
     expect result.stderr.starts_with("lines: 3 of exactly 3,")
+  })
+}
+
+fn mixed_bytes() -> List<u8> { concat(["heron\r\n\r\ngull\r\nt", [0xE9], "rn"]) }
+
+test "it prints the file's own bytes, even a carriage return or one that isn't UTF-8"
+    with scenarios {
+  scenarios.run(main, autostart: false, () => {
+    write_file("birds", mixed_bytes())
+    process = start_command("birds --seed 1")
+    expect process.wait_for_exit(1m) == 0
+    expect process.stdout_bytes() == concat(["7\t\r\n9\tgull\r\n0\theron\r\n15\tt", [0xE9], "rn\n"])
+    expect process.stderr() == "lines: 4 of exactly 4, reads: 29, bytes: 551, seed: 1\n"
+  })
+}
+
+test "with no reads to spend, it prints nothing and gives no total" with scenarios {
+  scenarios.run(main, autostart: false, () => {
+    write_file("birds", mixed_bytes())
+    result = run_command("birds --seed 1 --max-reads 0")
+    expect result.exit_code == 1 and result.stdout == ""
+    expect result.stderr.lines() == [
+      "lines: 0 of an unknown number, reads: 0, bytes: 0, seed: 1",
+      "not uniform: the budget ran out",
+    ]
   })
 }
 

@@ -1,12 +1,12 @@
 #!/usr/bin/env python3
-"""Each README example that reads a file fails if it changes, whenever and however it does."""
+"""The demo and each README example that reads a file fail if it changes, whenever and however."""
 
 import os
 import subprocess
 from itertools import product
 from subprocess import PIPE
 
-from support.programs import Project, assert_failed, example
+from support.programs import PACKAGE, Project, assert_failed, example
 
 # Stops before each read until the test lets it go on.
 PAUSE = """
@@ -30,10 +30,12 @@ EXAMPLE
 """
 
 snippet = "".join(f"  {line}\n" for line in example("dipstick.Sampler.new").splitlines())
+demo = (PACKAGE / "demo/main.stet").read_text().replace("import dipstick", "import local/dipstick")
 PROGRAMS = [
-    ("access.log", example('io.open("access.log")')),
-    ("orders.csv", example('io.open("orders.csv")')),
-    ("access.log", SAMPLER.replace("EXAMPLE", snippet)),
+    ("access.log", example('io.open("access.log")'), []),
+    ("orders.csv", example('io.open("orders.csv")'), []),
+    ("access.log", SAMPLER.replace("EXAMPLE", snippet), []),
+    ("birds", demo, ["birds", "-n", "20"]),
 ]
 
 
@@ -41,10 +43,11 @@ def file_of(letter, count):
     return (letter * 599 + b"\n") * count
 
 
-def run_and_change(project, path, change_at, changed):
+def run_and_change(project, args, path, change_at, changed):
     path.write_bytes(file_of(b"a", 20))
     os.utime(path, (0, 0))  # Otherwise both writes could fall in one tick of the clock.
-    child = subprocess.Popen([project.program], cwd=project.folder, stdin=PIPE, stdout=PIPE, stderr=PIPE)
+    command = [project.program, *args]
+    child = subprocess.Popen(command, cwd=project.folder, stdin=PIPE, stdout=PIPE, stderr=PIPE)
     for _ in range(change_at):
         assert child.stderr.readline() == b"paused\n"
         child.stdin.write(b"\n")
@@ -56,9 +59,12 @@ def run_and_change(project, path, change_at, changed):
     return subprocess.CompletedProcess(child.args, child.returncode, stdout, stderr)
 
 
-for name, main in PROGRAMS:
+# The file is rewritten at each of these sizes, or else just has a whole line added.
+CHANGES = [file_of(b"b", count) for count in [0, 19, 20, 21]] + [file_of(b"a", 21)]
+
+for name, main, args in PROGRAMS:
     assert main.count("(range.offset,") == 1
     project = Project(main.replace("(range.offset,", "(paused(range.offset),") + PAUSE).build()
-    for change_at, count in product([0, 1, 7, 18], [0, 19, 20, 21]):
-        done = run_and_change(project, project.folder / name, change_at, file_of(b"b", count))
+    for change_at, changed in product([0, 1, 7, 18], CHANGES):
+        done = run_and_change(project, args, project.folder / name, change_at, changed)
         assert_failed(done, b"changed")

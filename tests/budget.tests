@@ -5,7 +5,7 @@ import ./support/any_order { Setup, run_in_any_order }
 import ./support/generated { Small, Tiny }
 import ./support/helpers {
   Batched, ample, answer, any_sample, bytes_in, digit_lines, digits, draw_batches, draw_lines,
-  lines, plan_for, ranges_at, take_ranges, uniform_sample,
+  lines, lines_of_x, offsets, plan_for, ranges_at, take_ranges, uniform_sample,
 }
 
 test "an empty source, or a count of 0, needs no reads" {
@@ -153,4 +153,19 @@ test "every range is charged as it's handed out, within the budget and the width
     expect out <= 1 + extra_width and spent.reads <= budget.reads and spent.bytes <= budget.bytes
     expect any_sample((copy sampler).finish()).spent == spent
   })
+}
+
+test "a larger count can leave batches fewer records, but not one range at a time" {
+  contents = lines_of_x([99, 1999]).repeat(5000)
+  ten = Plan { ..plan_for(10), budget: Budget { ..ample, reads: 200 } }
+  twenty = Plan { ..ten, count: 20 }
+  complete = uniform_sample(draw_batches(contents, 99, ten, 64).outcome)
+  expect complete.records.size == 10 and complete.spent.reads == 139
+
+  :partial(wide) = draw_batches(contents, 99, twenty, 64).outcome else panic("it isn't partial")
+  expect wide.records == complete.records[..6] and wide.spent.reads == 200
+  expect offsets(wide) == [10_050_700, 5_191_200, 7_196_700, 6_583_500, 8_599_500, 8_975_400]
+
+  :partial(narrow) = draw_lines(contents, 99, twenty) else panic("it isn't partial")
+  expect narrow.records.size == 15 and narrow.records[..10] == complete.records
 }

@@ -154,3 +154,35 @@ test "replies that contradict each other cause no panic, repeat or endless wait"
   records = any_sample(sampler.finish()).records
   expect Set.of(records.map(record => record.offset)).size == records.size <= setup.count
 }
+
+fn failure_text<E: Shown>(attempt: fn() fails E) -> Text {
+  attempt() catch e { return "{e}" }
+  panic("it didn't fail")
+}
+
+test "a bad reply's failure says what was wrong with it" {
+  source = lines("abc", 3)
+  expect failure_text(() => { _ = dipstick.draw(source, plan_for(1), _ => "ab".bytes) })
+    == "asked for 3 bytes at offset 0, but got 2"
+  expect failure_text(() => {
+    _ = dipstick.draw_in_batches(source, plan_for(1), 2, _ => ["abc".bytes])
+  }) == "asked for 2 ranges, but got 1"
+
+  var sampler = WideSampler.new(source, plan_for(1), 2)
+  first = take_ranges(edit sampler)[0]
+  sampler.supply(first, "abc")
+  expect failure_text(() => sampler.supply(first, "abc")) == "request 0 isn't waiting for a reply"
+}
+
+test "a width of 0 is named in the failure, unless the delimiter is bad too" {
+  (delimiter, text) = each(
+    ("\n", "the width is 0, so no range could be read"),
+    ("", "the delimiter is empty"),
+    ("||", "the delimiter can overlap itself, so only a scan could find the records"),
+  )
+
+  source = Source { size: 3, delimiter: delimiter.bytes, min_length: 3 }
+  expect failure_text(() => {
+    _ = dipstick.draw_in_batches(source, plan_for(1), 0, all_offline)
+  }) == text
+}

@@ -1,11 +1,12 @@
 // A late reply holds up no other, and doesn't make a draw spend more of a larger budget.
 
-import dipstick { Budget, Plan, Range, Record, Request, Sample, WideSampler }
+import dipstick { Budget, Plan, Range, Record, Request, Sample, Source, WideSampler }
 import random
 import ./support/any_order { Setup }
 import ./support/generated { Tiny }
 import ./support/helpers {
-  ample, answer, any_sample, bytes_in, digits, draw_lines, fruit, lines, plan_for,
+  ample, answer, any_sample, bytes_in, digits, draw_from, draw_lines, fruit, lines, offsets,
+  plan_for, uniform_sample,
 }
 
 const short_line = "{"x".repeat(99)}\n"
@@ -15,9 +16,15 @@ const long_pair_among_short = "{short_line.repeat(5)}{long_line.repeat(2)}{short
 
 // Draws at width 2. It answers each request at once, except the first that `is_late`, which is
 // answered on `:wait`.
-fn draw_late(contents: [u8], count: Size, reads: Size, is_late: fn(Request) -> Bool) -> Sample {
+fn draw_late(
+  contents: [u8],
+  count: Size,
+  reads: Size,
+  is_late: fn(Request) -> Bool,
+  has_header: Bool = false,
+) -> Sample {
   plan = Plan { ..plan_for(count), budget: Budget { ..ample, reads } }
-  var sampler = WideSampler.new(lines(contents, 99), plan, 2)
+  var sampler = WideSampler.new(Source { ..lines(contents, 99), has_header }, plan, 2)
   var held = List<Request>(), was_late = false
   loop {
     match sampler.next_step() {
@@ -63,6 +70,20 @@ test "whichever request is late, the sample is complete, and more budget isn't s
     sample = draw_late(contents, size + 1, reads, request => request.id == late)
     expect sample.records == narrow.records and sample.total == :exactly(size)
     expect draw_late(contents, size + 1, 100_000, request => request.id == late) == sample
+  }
+}
+
+test "whichever request is late, even the header's, the rows take few more reads" {
+  contents = "id\n{long_among_short}"
+  source = Source { ..lines(contents, 99), has_header: true }
+  narrow = uniform_sample(draw_from(contents, source, plan_for(21)))
+  expect narrow.header == "id".bytes and narrow.spent.reads == 121
+  expect narrow.records.size == 20 and narrow.total == :exactly(20)
+  expect offsets(narrow)[..3] == [503, 203, 3303]
+
+  for late in 0..121 {
+    sample = draw_late(contents, 21, ample.reads, request => request.id == late, has_header: true)
+    expect sample == Sample { ..narrow, spent: sample.spent } and sample.spent.reads <= 141
   }
 }
 

@@ -1,6 +1,6 @@
 // Which records are drawn: whole and distinct ones, each as likely as any other.
 
-import dipstick { Plan, Source }
+import dipstick { Budget, Plan, Record, Sample, Source }
 import ./support/generated { Generated, Small }
 import ./support/helpers { ample, bytes_in, draw_from, draw_lines, lines, uniform_sample }
 import ./support/model
@@ -95,4 +95,20 @@ test "every ordered pair of records is as likely as any other, whatever their le
   // With 11 degrees of freedom, a fair draw's chi-squared is above 31.3 once in a thousand.
   expect tally.size == 12
   expect tally.values().sum(seen => F64(seen - 500).powi(2) / 500.0) < 31.3
+}
+
+test "the delimiter can be a zero byte, and a record can hold any other" {
+  contents: List<u8> = [0x61, 0x0A, 0x62, 0x00, 0x00, 0x63, 0x64, 0x00, 0xFF]
+  source = Source { size: 9, delimiter: [0x00], min_length: 0 }
+  expect draw_from(contents, source, Plan { count: 9, budget: ample, seed: -1 })
+    == :uniform(Sample {
+      records: [
+        Record { offset: 5, bytes: [0x63, 0x64] },
+        Record { offset: 0, bytes: [0x61, 0x0A, 0x62] },
+        Record { offset: 4, bytes: [] },
+        Record { offset: 8, bytes: [0xFF] },
+      ],
+      total: :exactly(4),
+      spent: Budget { reads: 25, bytes: 225 },
+    })
 }

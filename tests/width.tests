@@ -1,13 +1,14 @@
 // A larger width reads more ranges at once, and neither it nor the order of replies changes the
 // records.
 
-import dipstick { NotOut, Range, Sample, Total, WideSampler }
+import dipstick { NotOut, Plan, Range, Sample, Total, WideSampler }
 import random
 import ./support/any_order { Setup, run_in_any_order }
 import ./support/generated { Tiny }
 import ./support/helpers {
   Batched, ample, answer, any_sample, bytes_in, digit_lines, digits, draw_batches, draw_lines,
-  four_digit_lines, fruit, lines, plan_for, ranges_at, take_ranges, uniform_sample,
+  four_digit_lines, fruit, lines, lines_of_x, offsets, plan_for, ranges_at, take_ranges,
+  uniform_sample,
 }
 
 test "four records take one batch of four ranges" {
@@ -29,7 +30,7 @@ test "a batch may hold the same range several times" {
 
 // Draws a thousand lines one range at a time, and then at width 64, which has to give the same.
 fn compare_widths(lengths: [Int], min_length: Size, reads: Size, total: Size) -> Batched {
-  contents = lengths.map(length => "{"x".repeat(length)}\n").join("")
+  contents = lines_of_x(lengths)
   narrow = uniform_sample(draw_lines(contents, min_length, plan_for(1000)))
   expect narrow.spent.reads == reads and narrow.total == :about(total)
 
@@ -128,4 +129,21 @@ test "at width 1, the ranges and the outcome are those of draw" (setup: Setup) {
   })
 
   expect outcome == expected and ranges == expected_ranges
+}
+
+test "reading ahead costs few reads, even in a draw of every record" {
+  set_time_limit(120s)
+  (seed, narrow_reads, wide_reads, first_three) = each(
+    (1, 87_936, 87_938, [108_000, 18_000, 180_000]),
+    (2, 144_941, 144_962, [40_000, 55_000, 13_000]),
+  )
+
+  contents = lines_of_x([999]).repeat(200)
+  plan = Plan { ..plan_for(201), seed }
+  narrow = uniform_sample(draw_lines(contents, 9, plan))
+  expect narrow.records.size == 200 and narrow.total == :exactly(200)
+  expect offsets(narrow)[..3] == first_three and narrow.spent.reads == narrow_reads
+
+  wide = uniform_sample(draw_batches(contents, 9, plan, 64).outcome)
+  expect wide == Sample { ..narrow, spent: wide.spent } and wide.spent.reads == wide_reads
 }

@@ -12,11 +12,11 @@ import settings
 
 fn main() {
   server = web.Client { site: web.site(settings.url("SERVER") else panic("it isn't set")) }
-  plan = Plan { count: 100, budget: dipstick.Budget { reads: 10_000, bytes: 10_000_000 }, seed: 1 }
+  plan = Plan { count: COUNT, budget: dipstick.Budget { reads: 10_000, bytes: 10_000_000 }, seed: 1 }
   outcome = if Env.args() is ["batches"] {
-    draw_remote(server, 255, plan)
+    draw_remote(server, MIN_LENGTH, plan)
   } else {
-    draw_streaming(server, 255, plan)
+    draw_streaming(server, MIN_LENGTH, plan)
   }
 
   :uniform(sample) = outcome else panic("the sample isn't uniform")
@@ -33,30 +33,32 @@ def version_of(letter, etag):
     return Version((letter * 999 + b"\n") * 1000, etag)
 
 
-def program():
-    text = example("fn draw_remote") + example("fn draw_streaming") + MAIN
+def program(count=100, min_length=255):
+    main = MAIN.replace("COUNT", str(count)).replace("MIN_LENGTH", str(min_length))
+    text = example("fn draw_remote") + example("fn draw_streaming") + main
     imports = re.compile(r"^import .*\n", re.M)
     return "".join(imports.findall(text)) + imports.sub("", text)
 
 
-def draw(project, way, version_for):
+def draw(project, way, version_for, is_error=lambda first: False):
     """Returns how the program ended, and how many ranges it asked for.
 
-    `version_for(n)` answers the nth range, counting from 1, and gives the size for 0. Each draw has
-    its own server, since one that fails leaves requests behind.
+    `version_for(n)` answers the nth range, counting from 1, and gives the size for 0. A range gets a
+    500 if `is_error` is true of its first offset. Each draw has its own server, since one that fails
+    leaves requests behind.
     """
-    with Server(version_for) as server:
+    with Server(version_for, is_error) as server:
         threading.Thread(target=server.serve_forever, args=[0.01], daemon=True).start()
         done = project.run(way, SERVER=f"http://127.0.0.1:{server.server_port}")
         server.shutdown()
         return done, server.ranges
 
 
-def assert_sampled(done, version):
-    """The output is 100 different lines of this version."""
+def assert_sampled(done, version, count=100):
+    """The output is `count` different lines of this version."""
     assert done.returncode == 0, done.stderr
     lines = [line.split(b" ") for line in done.stdout.splitlines()]
-    assert len({offset for offset, _ in lines}) == len(lines) == 100
+    assert len({offset for offset, _ in lines}) == len(lines) == count
     for offset, line in lines:
         assert int(offset) % 1000 == 0 and version.contents.startswith(line + b"\n", int(offset))
 
@@ -64,9 +66,10 @@ def assert_sampled(done, version):
 class Server(ThreadingHTTPServer):
     request_queue_size = 256
 
-    def __init__(self, version_for):
+    def __init__(self, version_for, is_error):
         super().__init__(("127.0.0.1", 0), Handler)
-        self.version_for, self.ranges, self.lock = version_for, 0, threading.Lock()
+        self.version_for, self.is_error = version_for, is_error
+        self.ranges, self.lock = 0, threading.Lock()
 
     def handle_error(self, request, address):
         pass  # A draw that fails hangs up on its other requests.
@@ -87,6 +90,11 @@ class Handler(BaseHTTPRequestHandler):
             version = self.server.version_for(self.server.ranges)
 
         first, last = map(int, re.fullmatch(r"bytes=(\d+)-(\d+)", self.headers["Range"]).groups())
+        if self.server.is_error(first):
+            self.send_response(500)
+            self.send_head(version, 0)
+            return
+
         body = version.contents[first : last + 1]
         self.send_response(206)
         self.send_header("Content-Range", f"bytes {first}-{last}/{len(version.contents)}")

@@ -10,6 +10,10 @@ pub const digits: Text = List.filled_by(1000, number => "{number.zero_pad(9)}\n"
 pub const digits_with_short_line: Text = "{digits[..5210]}abcd\nabcd\n{digits[5220..]}"
 pub const fruit = "fig\nbanana\nkiwi\nwatermelon\nplum\napricot\ndate\ncherry"
 
+pub fn lines_of_x(lengths: [Int]) -> Text {
+  lengths.map(length => "{"x".repeat(length)}\n").join("")
+}
+
 pub fn lines(contents: [u8], min_length: Size) -> Source {
   lines_of_size(contents.size, min_length)
 }
@@ -73,6 +77,8 @@ pub fn uniform_sample(take outcome: Outcome) -> Sample {
   :uniform(sample) = outcome else panic("the sample isn't uniform")
   sample
 }
+
+pub fn offsets(sample: Sample) -> List<Int> { sample.records.map(record => Int(record.offset)) }
 
 pub data Batched { outcome: Outcome, batches: List<List<Range>> }
 
