@@ -2,11 +2,12 @@
 //
 // The package does no reading of its own. `draw` calls your function for each byte range that it
 // needs, and a `Sampler` does the same job with the loop left to you. `draw_in_batches` and a
-// `WideSampler`, which are in its two parts, do the same with many ranges out at once.
+// `WideSampler`, which are in src/batches.stet and src/wide.stet, do the same with many ranges out
+// at once. All four claim `is_right` of their outcome, which src/outcome.stet spells out.
 
 pub module
 
-part src/batches, src/wide
+part src/batches, src/outcome, src/wide
 
 import random
 import sorted { SortedMap }
@@ -85,37 +86,23 @@ pub fn draw<E>(source: Source, plan: Plan, read_range: fn(Range) -> List<u8> fai
   claim if succeeds { drawn.are_distinct(sample_in(result).records) }
   claim every contents: [u8] {
     if succeeds and contents.size == source.size and replies_match(contents) {
-      every record in sample_in(result).records { is_row(contents, source, record) }
+      is_right(contents, source, plan, result)
     }
   }
 
   // The header is only missing if the budget didn't reach its end.
   claim every contents: [u8] {
     if succeeds and contents.size == source.size and replies_match(contents) {
-      has_right_header(contents, source, result)
-        and lacks_header(source, sample_in(result))
-          == (bytes_received() < header_span(contents, source))
+      lacks_header(source, sample_in(result)) == (bytes_received() < header_span(contents, source))
     }
   }
 
   // A sample is called biased if any range held a short record, or if the ranges around one offset
-  // did between them, and only if the source has one. No other sample holds one.
+  // did between them.
   claim every contents: [u8] {
     if succeeds and contents.size == source.size and replies_match(contents) {
-      if result is :biased(_, too_short) {
-        is_short_record(contents, source, too_short)
-      } else {
-        replies_keep_promise(contents, source)
-          and probes_keep_promise(contents, source)
-          and are_long_enough(sample_in(result).records, source)
-      }
-    }
-  }
-
-  claim every contents: [u8] {
-    if succeeds and contents.size == source.size and replies_match(contents) {
-      has_right_size(contents, source, plan, result)
-        and has_right_total(contents, source, sample_in(result))
+      result is :biased(_, _)
+        or (replies_keep_promise(contents, source) and probes_keep_promise(contents, source))
     }
   }
 
@@ -128,13 +115,6 @@ pub fn draw<E>(source: Source, plan: Plan, read_range: fn(Range) -> List<u8> fai
         sample_in(result),
         ask.calls.size - Layout.extend.calls.size,
       )
-    }
-  }
-
-  // With `choice.chances_are_equal`, this is what gives every record the same chance.
-  claim every contents: [u8] {
-    if succeeds and contents.size == source.size and replies_match(contents) {
-      is_fair(contents, source, plan.seed, sample_in(result).records)
     }
   }
 
@@ -389,27 +369,16 @@ pub fn Sampler.finish(take self) -> Outcome {
   claim if result is :biased(_, found) { old @too_short == found } else { old @too_short is none }
   claim every contents: [u8] {
     if (old self).agrees_with(contents) {
-      every record in sample_in(result).records { is_row(contents, old @source, record) }
-        and if result is :biased(_, too_short) {
-          is_short_record(contents, old @source, too_short)
-        } else {
-          are_long_enough(sample_in(result).records, old @source)
-        }
-    }
-  }
-
-  claim every contents: [u8] {
-    if (old self).agrees_with(contents) {
-      has_right_header(contents, old @source, result)
+      is_right(contents, old @source, old @plan, result)
         and lacks_header(old @source, sample_in(result))
           == (old @spent.bytes < header_span(contents, old @source))
-    }
-  }
-
-  claim every contents: [u8] {
-    if (old self).agrees_with(contents) {
-      has_right_size(contents, old @source, old @plan, result)
-        and has_right_total(contents, old @source, sample_in(result))
+        and is_unknown_rightly(
+          contents,
+          old @source,
+          old @plan,
+          sample_in(result),
+          old @spent.reads - old @header_reads,
+        )
     }
   } by {
     if not (old @layout).wants_header() {
@@ -421,34 +390,11 @@ pub fn Sampler.finish(take self) -> Outcome {
     }
   }
 
-  claim every contents: [u8] {
-    if (old self).agrees_with(contents) {
-      is_fair(contents, old @source, old @plan.seed, sample_in(result).records)
-    }
-  }
-
-  claim every contents: [u8] {
-    if (old self).agrees_with(contents) {
-      is_unknown_rightly(
-        contents,
-        old @source,
-        old @plan,
-        sample_in(result),
-        old @spent.reads - old @header_reads,
-      )
-    }
-  }
-
   is_complete = @is_complete()
   total = @estimator.total(@layout.rows, @drawn)
   records = @layout.real_records(@drawn.into_records())
   sample = Sample { records, total, spent: @spent, header: @layout.header }
   outcome_of(sample, @too_short, is_complete)
-}
-
-fn outcome_of(take sample: Sample, too_short: Record?, is_complete: Bool) -> Outcome {
-  if too_short is some(record) { return :biased(sample, record) }
-  if is_complete { :uniform(sample) } else { :partial(sample) }
 }
 
 fn Sampler.is_complete(self) -> Bool {
@@ -457,85 +403,6 @@ fn Sampler.is_complete(self) -> Bool {
 }
 
 // The claims above are written in these terms.
-
-pub spec fn sample_in(outcome: Outcome) -> Sample {
-  match outcome {
-    :uniform(sample) | :partial(sample) | :biased(sample, _) => sample
-  }
-}
-
-// If the rows keep the promise, they're just those that the seed's first offsets would choose from
-// the source without its header.
-pub spec fn is_fair(contents: [u8], source: Source, seed: Int, found: [Record]) -> Bool {
-  rest = cut_contents(contents, source)
-  if keeps_promise(rest, cut_source(contents, source), 0, rest.size) {
-    any tries: Int {
-      cut_offsets(found, header_span(contents, source))
-        == fair_sample(rest, cut_source(contents, source), seed, tries)
-    }
-  }
-}
-
-// Whether the source has a header, and the sample doesn't.
-pub spec fn lacks_header(source: Source, sample: Sample) -> Bool {
-  source.has_header and source.size > 0 and sample.header is none
-}
-
-// A header is the source's first record, and a sample that lacks it has nothing else either.
-pub spec fn has_right_header(contents: [u8], source: Source, outcome: Outcome) -> Bool {
-  sample = sample_in(outcome)
-  if sample.header is some(bytes) {
-    source.has_header and source.size > 0 and is_header(contents, source, bytes)
-  } else {
-    if lacks_header(source, sample) {
-      outcome is :partial(_) and sample.records.is_empty() and sample.total is :unknown
-    }
-  }
-}
-
-// A uniform sample has any header, and `count` rows or all that there are. A partial one doesn't.
-pub spec fn has_right_size(contents: [u8], source: Source, plan: Plan, outcome: Outcome) -> Bool {
-  found = sample_in(outcome).records
-  is_full = not lacks_header(source, sample_in(outcome))
-    and (found.size == plan.count or are_all_rows(contents, source, found))
-  found.size <= plan.count and match outcome {
-    :uniform(_) => is_full
-    :partial(_) => not is_full
-    :biased(_, _) => true
-  }
-}
-
-// The total is called exact if any header was read and every row was drawn, and only then. One row
-// is always enough for an estimate.
-pub spec fn has_right_total(contents: [u8], source: Source, sample: Sample) -> Bool {
-  if not lacks_header(source, sample) and are_all_rows(contents, source, sample.records) {
-    sample.total is :exactly(count) and count == sample.records.size
-  } else if sample.total is :about(count) {
-    sample.spent.reads > 0 and sample.records.size < count <= cut_source(contents, source).size
-  } else {
-    sample.total is :unknown and sample.records.is_empty()
-  }
-}
-
-// The total is unknown just if the header's end wasn't read, or these tries say nothing of the
-// rows.
-pub spec fn is_unknown_rightly(
-  contents: [u8],
-  source: Source,
-  plan: Plan,
-  sample: Sample,
-  tries: Int,
-) -> Bool {
-  (sample.total is :unknown)
-    == (lacks_header(source, sample)
-      or says_nothing(cut_contents(contents, source), cut_source(contents, source), plan, tries))
-}
-
-// Whether the seed's first offsets say nothing about the number of records: none is near a record's
-// start, and the source isn't empty. Until one is, each offset takes just one read.
-pub spec fn says_nothing(contents: [u8], source: Source, plan: Plan, tries: Int) -> Bool {
-  source.size > 0 and not choice.any_near_start(contents, source, plan.seed, plan.reach, tries)
-}
 
 pub spec fn largest_first_range(source: Source, plan: Plan) -> Int {
   2 * max(plan.reach, source.min_length + source.delimiter.size) + source.delimiter.size
@@ -565,14 +432,6 @@ spec fn Sampler.agrees_with_rows(self, contents: [u8]) -> Bool {
     and if keeps_promise(contents, source, 0, source.size) {
       offsets_of(@drawn.records) == fair_sample(contents, source, @plan.seed, @tries)
     }
-}
-
-pub spec fn are_long_enough(found: [Record], source: Source) -> Bool {
-  every record in found { record.bytes.size >= source.min_length }
-}
-
-pub spec fn is_short_record(contents: [u8], source: Source, record: Record) -> Bool {
-  is_row(contents, source, record) and record.bytes.size < source.min_length
 }
 
 // A claim can add up the results of calls but not their arguments, so these two go together.

@@ -361,21 +361,6 @@ pub fn WideSampler.finish(take self) -> Outcome {
 
 // The claims above are written in these terms.
 
-// What `draw` claims of its outcome. Nothing here depends on the width or on the order of replies.
-pub spec fn is_right(contents: [u8], source: Source, plan: Plan, outcome: Outcome) -> Bool {
-  sample = sample_in(outcome)
-  every record in sample.records { is_row(contents, source, record) }
-    and has_right_header(contents, source, outcome)
-    and is_fair(contents, source, plan.seed, sample.records)
-    and has_right_size(contents, source, plan, outcome)
-    and has_right_total(contents, source, sample)
-    and if outcome is :biased(_, too_short) {
-      is_short_record(contents, source, too_short)
-    } else {
-      are_long_enough(sample.records, source)
-    }
-}
-
 pub spec fn WideSampler.is_out(self, request: Request) -> Bool {
   @header_request == request
     or (@out.get(request.id) is some(pending) and pending.range == request.range)
