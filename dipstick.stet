@@ -32,6 +32,15 @@ pub type Total = estimate.Total
 // An amount of reading: a number of ranges, and the total of their sizes.
 pub data Budget { reads: Size, bytes: Size }
 
+// Whether a range fits in what's left of this budget. None is ever trimmed to fit.
+fn Budget.has_room_for(self, range: Range, spent: Budget) -> Bool {
+  spent.reads < @reads and range.size <= @bytes - spent.bytes
+}
+
+fn Budget.plus(self, range: Range) -> Budget {
+  Budget { reads: @reads + 1, bytes: @bytes + range.size }
+}
+
 pub data Plan {
   count: Size,        // How many records to draw.
   budget: Budget,     // The most that you'll be asked to read.
@@ -252,14 +261,14 @@ pub fn Sampler.next_range(self) -> Range? {
       }
   }
 
-  if @is_complete() or @spent.reads == @plan.budget.reads { return none }
+  if @is_complete() { return none }
   range = if @layout.wants_header() {
     @layout.header_range(@plan.reach)
   } else {
     @layout.real_range(@probe.next_range(@layout.rows))
   }
 
-  if range.size <= @plan.budget.bytes - @spent.bytes { range } else { none }
+  if @plan.budget.has_room_for(range, @spent) { range } else { none }
 }
 
 // Takes the bytes of `next_range`. If it fails, nothing has changed, and you can supply them again.
@@ -304,8 +313,7 @@ pub fn Sampler.supply(edit self, bytes: [u8]) fails WrongSize {
   asked = @next_range() else panic("bytes were supplied when no range was asked for")
   if bytes.size != asked.size { fail WrongSize { asked, supplied: bytes.size } }
 
-  @spent.reads += 1
-  @spent.bytes += bytes.size
+  @spent = @spent.plus(asked)
   if @layout.wants_header() {
     @too_short = @layout.extend(bytes)
     (@probe, @rng) = first_probe(@layout.rows, @plan)

@@ -191,13 +191,12 @@ fn WideSampler.next_pending(edit self) -> Pending? {
 
 // Charges a range to the budget, or returns false if it doesn't fit.
 fn WideSampler.charge(edit self, range: Range) -> Bool {
-  if @spent.reads == @plan.budget.reads or range.size > @plan.budget.bytes - @spent.bytes {
+  if not @plan.budget.has_room_for(range, @spent) {
     @has_run_out = true
     return false
   }
 
-  @spent.reads += 1
-  @spent.bytes += range.size
+  @spent = @spent.plus(range)
   true
 }
 
