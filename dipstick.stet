@@ -230,8 +230,8 @@ fn first_probe(rows: Source, plan: Plan) -> (Probe, random.Rng) {
   (probe, rng)
 }
 
-fn random_probe(source: Source, reach: Size, edit rng: random.Rng) -> Probe {
-  Probe.new(source, rng.below(source.offset_count()), reach)
+fn random_probe(rows: Source, reach: Size, edit rng: random.Rng) -> Probe {
+  Probe.new(rows, rng.below(rows.offset_count()), reach)
 }
 
 // Returns the range to read next, and the same one until it's supplied. Returns none once the
@@ -431,14 +431,14 @@ pub spec fn Sampler.agrees_with(self, contents: [u8]) -> Bool {
 
 // The same, for what it holds of the contents that follow the header.
 spec fn Sampler.agrees_with_rows(self, contents: [u8]) -> Bool {
-  source = @layout.rows
-  @probe.window.shows(source, contents)
-    and every record in @drawn.records { is_record(contents, source.delimiter, record) }
-    and if @too_short is none { are_long_enough(@drawn.records, source) }
+  rows = @layout.rows
+  @probe.window.shows(rows, contents)
+    and every record in @drawn.records { is_record(contents, rows.delimiter, record) }
+    and if @too_short is none { are_long_enough(@drawn.records, rows) }
     and @estimator.has_share
-      == choice.any_near_start(contents, source, @plan.seed, @plan.reach, @estimator.probes)
-    and if keeps_promise(contents, source, 0, source.size) {
-      offsets_of(@drawn.records) == fair_sample(contents, source, @plan.seed, @tries)
+      == choice.any_near_start(contents, rows, @plan.seed, @plan.reach, @estimator.probes)
+    and if keeps_promise(contents, rows, 0, rows.size) {
+      offsets_of(@drawn.records) == fair_sample(contents, rows, @plan.seed, @tries)
     }
 }
 

@@ -1,5 +1,7 @@
 // Which records a seed ought to draw, in terms of the source's whole contents. It only
 // looks at where records start, so their lengths can't matter. Only claims use this.
+//
+// Here `tries` is a number of turns: how many of the seed's offsets have been tried.
 
 import random
 import ./records { keeps_promise, lies_in, record_end, starts_record }
@@ -14,14 +16,14 @@ pub spec fn fair_sample(contents: [u8], source: Source, seed: Int, tries: Int) -
   if earlier.has(start) { earlier } else { earlier + [start] }
 }
 
-// A random offset, and the generator as that leaves it.
+// What the generator gives for one turn: its offset, and the state that the next turn starts from.
 pub data Roll { offset: Int, rng: random.Rng }
 
-pub spec fn nth_roll(source: Source, seed: Int, index: Int) -> Roll {
+pub spec fn nth_roll(source: Source, seed: Int, turn: Int) -> Roll {
   // A spec's numbers have no limit, so this has to be made to fit, or an importer can't prove it.
   // A generator only uses the low 64 bits of its seed anyway.
-  if index <= 0 { return first_roll(source, u64.wrap(seed)) }
-  roll(source, nth_roll(source, seed, index - 1).rng)
+  if turn <= 0 { return first_roll(source, u64.wrap(seed)) }
+  roll(source, nth_roll(source, seed, turn - 1).rng)
 }
 
 // These two are ordinary functions, since a spec function can't make or edit a generator.
@@ -46,8 +48,8 @@ pub spec fn any_near_start(
   reach: Int,
   tries: Int,
 ) -> Bool {
-  any index in 0..tries {
-    is_near_start(contents, source, reach, nth_roll(source, seed, index).offset)
+  any turn in 0..tries {
+    is_near_start(contents, source, reach, nth_roll(source, seed, turn).offset)
   }
 }
 

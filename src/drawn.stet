@@ -5,7 +5,7 @@ import ./source { Record, Source }
 pub type Drawn {
   pub readonly records: List<Record>,  // In the order that they were drawn.
   offsets: Set<Size>,
-  covered_bytes: Int,  // How much of the source these records and their delimiters take up.
+  covered_bytes: Int,  // How much of the rows these records and their delimiters take up.
 }
   claim every record in @records { @offsets.has(record.offset) }
   claim every offset in @offsets { offsets_of(@records).has(offset) }
@@ -22,29 +22,29 @@ pub spec fn offsets_of(records: [Record]) -> [Int] { records.map(record => Int(r
 pub fn Drawn.new() -> Drawn { Drawn { records: [], offsets: Set(), covered_bytes: 0 } }
 
 // Keeps a record unless it has been drawn before. Equal bytes at two offsets are two records.
-pub fn Drawn.add(edit self, source: Source, take record: Record) {
+pub fn Drawn.add(edit self, rows: Source, take record: Record) {
   spec earlier = offsets_of(old @records)
 
   claim offsets_of(@records)
     == if earlier.has(record.offset) { earlier } else { earlier + [record.offset] }
 
   if not @offsets.add(record.offset) { return }
-  @covered_bytes += source.bytes_covered_by(record)
+  @covered_bytes += rows.bytes_covered_by(record)
   @records.push(record)
 }
 
 pub fn Drawn.has(self, offset: Size) -> Bool { @offsets.has(offset) }
 
-pub fn Drawn.is_all_of(self, source: Source) -> Bool { @covered_bytes == source.size }
+pub fn Drawn.is_all_of(self, rows: Source) -> Bool { @covered_bytes == rows.size }
 
 pub fn Drawn.into_records(take self) -> List<Record> { take @records }
 
 // Whether `covered_bytes` is up to date.
-pub spec fn Drawn.is_tallied(self, source: Source) -> Bool {
-  @covered_bytes == @records.sum(record => span(source, record))
+pub spec fn Drawn.is_tallied(self, rows: Source) -> Bool {
+  @covered_bytes == @records.sum(record => span(rows, record))
 }
 
-// How much of the source a record takes up, with its delimiter if it has one.
-pub spec fn span(source: Source, record: Record) -> Int {
-  min(record.offset + record.bytes.size + source.delimiter.size, source.size) - record.offset
+// How much of the rows a record takes up, with its delimiter if it has one.
+pub spec fn span(rows: Source, record: Record) -> Int {
+  min(record.offset + record.bytes.size + rows.delimiter.size, rows.size) - record.offset
 }

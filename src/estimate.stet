@@ -1,4 +1,4 @@
-// Estimates how many records the source holds, from every offset that was tried.
+// Estimates how many rows the source holds, from every offset that was tried.
 
 import ./drawn { Drawn }
 import ./source { Source }
@@ -18,7 +18,7 @@ pub Total is Shown {
   }
 }
 
-// The shares of all the source's offsets add up to its number of records, so the mean share of some
+// The shares of all the offsets add up to the number of rows, so the mean share of some
 // random ones, times the number of offsets, estimates it.
 pub type Estimator {
   pub readonly probes: Int,
@@ -34,15 +34,15 @@ pub fn Estimator.add(edit self, share: F64?) {
   @has_share = true
 }
 
-pub fn Estimator.total(self, source: Source, drawn: Drawn) -> Total {
-  if drawn.is_all_of(source) { return :exactly(drawn.records.size) }
+pub fn Estimator.total(self, rows: Source, drawn: Drawn) -> Total {
+  if drawn.is_all_of(rows) { return :exactly(drawn.records.size) }
 
   // With no share to scale, the estimate would be 0 however many records there are.
   if not @has_share { return :unknown }
-  scaled = @shares / F64(@probes) * F64(source.offset_count())
+  scaled = @shares / F64(@probes) * F64(rows.offset_count())
   estimate = scaled.round().to_int() else panic("no share is more than 1")
 
   // A few probes can suggest the impossible. There's at least one record that wasn't drawn, and
   // each record takes up at least a byte.
-  :about(min(max(estimate, drawn.records.size + 1), source.size))
+  :about(min(max(estimate, drawn.records.size + 1), rows.size))
 }

@@ -1,4 +1,8 @@
-// One try at drawing a record, from one random offset.
+// Reads around one random offset, and decides whether that draws a record.
+//
+// A seed gives a series of offsets, counted from the first row. An offset's *turn* is its position
+// in that series, from 0, and its *probe* is what has been read around it. To *try* an offset is to
+// give it a probe.
 //
 // A record that spans n offsets is hit in proportion to n, so it has to be accepted with a chance
 // of min_span / n. The offset is equally likely to be anywhere in the record that it hit, so it
@@ -17,19 +21,19 @@ pub type Verdict = accepted(Record) | rejected | needs_more(start: Size)
 
 // Starts a probe that looks `reach` bytes to each side of `offset`, or further if that's what it
 // takes to see the start of any record that it might accept.
-pub fn Probe.new(source: Source, offset: Int, reach: Size) -> Probe {
-  require 0 <= offset < source.offset_count()
+pub fn Probe.new(rows: Source, offset: Int, reach: Size) -> Probe {
+  require 0 <= offset < rows.offset_count()
 
-  full_reach = max(reach, source.min_span())
-  start = max(0, offset - full_reach - source.delimiter.size)
+  full_reach = max(reach, rows.min_span())
+  start = max(0, offset - full_reach - rows.delimiter.size)
   Probe { offset, reach: full_reach, window: Window { start, bytes: [] } }
 }
 
 // The first range surrounds the offset. Each later one doubles what has been read, so the end of a
 // long record is found in few reads.
-pub fn Probe.next_range(self, source: Source) -> Range {
+pub fn Probe.next_range(self, rows: Source) -> Range {
   offset = @window.end()
-  end = min(source.size, max(@offset + @reach, offset + @window.bytes.size))
+  end = min(rows.size, max(@offset + @reach, offset + @window.bytes.size))
   Range { offset, size: end - offset }
 }
 
@@ -37,13 +41,13 @@ pub fn Probe.next_range(self, source: Source) -> Range {
 pub fn Probe.extend(edit self, bytes: [u8]) { @window.bytes.extend(bytes) }
 
 // Judges the offset, once the first range has been read.
-pub fn Probe.verdict(self, source: Source) -> Verdict {
+pub fn Probe.verdict(self, rows: Source) -> Verdict {
   claim every contents: [u8] {
-    if @window.shows(source, contents) and result is :accepted(record) {
-      is_record(contents, source.delimiter, record)
+    if @window.shows(rows, contents) and result is :accepted(record) {
+      is_record(contents, rows.delimiter, record)
         and lies_in(
           contents,
-          source.delimiter,
+          rows.delimiter,
           record.offset,
           record.offset + record.bytes.size,
           @window.start,
@@ -52,95 +56,94 @@ pub fn Probe.verdict(self, source: Source) -> Verdict {
     }
   }
 
-  start = @accepted_start(source) else return :rejected
-  length = @window.record_length(source, start) else return :needs_more(start)
+  start = @accepted_start(rows) else return :rejected
+  length = @window.record_length(rows, start) else return :needs_more(start)
   :accepted(@window.record(start, length))
 }
 
 // Returns the start of the record that this offset accepts, once the first range has been read.
-pub fn Probe.accepted_start(self, source: Source) -> Size? {
-  start = try @window.record_start(source, @offset)
-  if @offset - start < source.min_span() { start } else { none }
+pub fn Probe.accepted_start(self, rows: Source) -> Size? {
+  start = try @window.record_start(rows, @offset)
+  if @offset - start < rows.min_span() { start } else { none }
 }
 
 // Returns how much of a record this offset stands for, if any, once the first range has been read.
 //
 // Each record is shared equally among its offsets, or just its first `reach` offsets if it has
 // more. So its shares add up to 1 however long it is, and the first range is enough to know them.
-pub fn Probe.share(self, source: Source) -> F64? {
-  start = try @window.record_start(source, @offset)
+pub fn Probe.share(self, rows: Source) -> F64? {
+  start = try @window.record_start(rows, @offset)
   if @offset - start >= @reach { return none }
-  length = @window.record_length(source, start) else return 1.0 / F64(@reach)
-  1.0 / F64(min(length + source.delimiter.size, @reach))
+  length = @window.record_length(rows, start) else return 1.0 / F64(@reach)
+  1.0 / F64(min(length + rows.delimiter.size, @reach))
 }
 
 // Whether this probe was started with that reach, and has either read nothing, or read its first
-// range and not yet come to the source's end.
-pub spec fn Probe.is_waiting(self, source: Source, reach: Size) -> Bool {
-  0 <= @offset < source.size + source.delimiter.size
-    and @reach == max(reach, source.min_length + source.delimiter.size)
-    and @window.start == max(0, @offset - @reach - source.delimiter.size)
-    and (@window.bytes.is_empty() or @offset + @reach <= @window.end() < source.size)
+// range and not yet come to the end of the rows.
+pub spec fn Probe.is_waiting(self, rows: Source, reach: Size) -> Bool {
+  0 <= @offset < rows.size + rows.delimiter.size
+    and @reach == max(reach, rows.min_length + rows.delimiter.size)
+    and @window.start == max(0, @offset - @reach - rows.delimiter.size)
+    and (@window.bytes.is_empty() or @offset + @reach <= @window.end() < rows.size)
 }
 
-pub spec fn Probe.has_first_range(self, source: Source) -> Bool {
-  not @window.bytes.is_empty() and @window.start <= min(@offset, source.size) <= @window.end()
+pub spec fn Probe.has_first_range(self, rows: Source) -> Bool {
+  not @window.bytes.is_empty() and @window.start <= min(@offset, rows.size) <= @window.end()
 }
 
-pub spec fn is_as_chosen(contents: [u8], source: Source, offset: Int, verdict: Verdict) -> Bool {
+pub spec fn is_as_chosen(contents: [u8], rows: Source, offset: Int, verdict: Verdict) -> Bool {
   match verdict {
-    :accepted(record) =>
-      chosen_by(contents, source, offset) is some(start) and start == record.offset
-    :needs_more(start) => chosen_by(contents, source, offset) is some(chosen) and chosen == start
-    :rejected => chosen_by(contents, source, offset) is none
+    :accepted(record) => chosen_by(contents, rows, offset) is some(start) and start == record.offset
+    :needs_more(start) => chosen_by(contents, rows, offset) is some(chosen) and chosen == start
+    :rejected => chosen_by(contents, rows, offset) is none
   }
 }
 
 // Once its first range is in, a probe accepts just the record that its offset ought to choose.
-pub proof fn verdict_is_as_chosen(probe: Probe, source: Source, contents: [u8]) {
-  require probe.window.shows(source, contents), keeps_promise(contents, source, 0, source.size)
-  require 0 <= probe.offset < source.size + source.delimiter.size
-  require probe.window.start <= max(0, probe.offset - source.min_length - 2 * source.delimiter.size)
-  require min(probe.offset, source.size) <= probe.window.end()
+pub proof fn verdict_is_as_chosen(probe: Probe, rows: Source, contents: [u8]) {
+  require probe.window.shows(rows, contents), keeps_promise(contents, rows, 0, rows.size)
+  require 0 <= probe.offset < rows.size + rows.delimiter.size
+  require probe.window.start <= max(0, probe.offset - rows.min_length - 2 * rows.delimiter.size)
+  require min(probe.offset, rows.size) <= probe.window.end()
 
-  claim if probe.verdict(source) returns verdict {
-    is_as_chosen(contents, source, probe.offset, verdict)
+  claim if probe.verdict(rows) returns verdict {
+    is_as_chosen(contents, rows, probe.offset, verdict)
   }
 
-  if chosen_by(contents, source, probe.offset) is some(start) {
-    end = record_end(contents, source.delimiter, start)
-    window.finds_own_start(probe.window, source, contents, start, end, probe.offset)
-  } else if probe.window.record_start(source, probe.offset) is some(start) {
+  if chosen_by(contents, rows, probe.offset) is some(start) {
+    end = record_end(contents, rows.delimiter, start)
+    window.finds_own_start(probe.window, rows, contents, start, end, probe.offset)
+  } else if probe.window.record_start(rows, probe.offset) is some(start) {
     // This is a true start, so the last one is no further from the offset.
-    prove start <= probe.offset and records.starts_record(contents, source.delimiter, start)
+    prove start <= probe.offset and records.starts_record(contents, rows.delimiter, start)
 
     // Without these steps the search is near its limit, and may fail in an importer's release.
-    prove last_start(contents, source.delimiter, probe.offset) is some(last) and start <= last
+    prove last_start(contents, rows.delimiter, probe.offset) is some(last) and start <= last
   }
 }
 
 // Once its first range is in, a probe has a share just if its offset is near a record's start.
-pub proof fn has_share_near_start(probe: Probe, source: Source, reach: Size, contents: [u8]) {
-  require probe.window.shows(source, contents)
-  require 0 <= probe.offset < source.size + source.delimiter.size
-  require probe.reach == max(reach, source.min_length + source.delimiter.size)
-  require probe.window.start <= max(0, probe.offset - probe.reach - source.delimiter.size)
-  require min(probe.offset, source.size) <= probe.window.end()
+pub proof fn has_share_near_start(probe: Probe, rows: Source, reach: Size, contents: [u8]) {
+  require probe.window.shows(rows, contents)
+  require 0 <= probe.offset < rows.size + rows.delimiter.size
+  require probe.reach == max(reach, rows.min_length + rows.delimiter.size)
+  require probe.window.start <= max(0, probe.offset - probe.reach - rows.delimiter.size)
+  require min(probe.offset, rows.size) <= probe.window.end()
 
-  claim if probe.share(source) returns share {
-    (share is not none) == is_near_start(contents, source, reach, probe.offset)
+  claim if probe.share(rows) returns share {
+    (share is not none) == is_near_start(contents, rows, reach, probe.offset)
   }
 
-  if last_start(contents, source.delimiter, probe.offset) is some(start) {
-    end = record_end(contents, source.delimiter, start)
-    if is_near_start(contents, source, reach, probe.offset) {
-      window.finds_own_start(probe.window, source, contents, start, end, probe.offset)
+  if last_start(contents, rows.delimiter, probe.offset) is some(start) {
+    end = record_end(contents, rows.delimiter, start)
+    if is_near_start(contents, rows, reach, probe.offset) {
+      window.finds_own_start(probe.window, rows, contents, start, end, probe.offset)
     }
   }
 
-  if probe.window.record_start(source, probe.offset) is some(start) {
-    end = record_end(contents, source.delimiter, start)
-    window.finds_no_earlier_start(probe.window, source, contents, start, end, probe.offset)
-    records.no_start_within(contents, source.delimiter, start, end)
+  if probe.window.record_start(rows, probe.offset) is some(start) {
+    end = record_end(contents, rows.delimiter, start)
+    window.finds_no_earlier_start(probe.window, rows, contents, start, end, probe.offset)
+    records.no_start_within(contents, rows.delimiter, start, end)
   }
 }

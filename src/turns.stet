@@ -49,18 +49,18 @@ pub fn Turns.add_glimpse(edit self, turn: Int, glimpse: Glimpse) {
   proved require glimpse.share is not none or glimpse.start is none
 
   claim @count == old @count and @settled == old @settled and identical(@drawn, old @drawn)
-  claim every source: Source {
-    if (old self).has_no_short(source) { @has_no_short(source) }
+  claim every rows: Source {
+    if (old self).has_no_short(rows) { @has_no_short(rows) }
   }
 
   claim every limit: Int {
     if (old self).is_before(limit) and turn < limit { @is_before(limit) }
   }
 
-  claim every contents: [u8], source: Source, seed: Int, reach: Size {
-    if (old self).agrees_with(contents, source, seed, reach)
-        and glimpse.is_true(contents, source, reach, nth_roll(source, seed, turn).offset) {
-      @agrees_with(contents, source, seed, reach)
+  claim every contents: [u8], rows: Source, seed: Int, reach: Size {
+    if (old self).agrees_with(contents, rows, seed, reach)
+        and glimpse.is_true(contents, rows, reach, nth_roll(rows, seed, turn).offset) {
+      @agrees_with(contents, rows, seed, reach)
     }
   }
 
@@ -97,10 +97,10 @@ fn Turns.drop_surplus(edit self) {
 }
 
 // Takes in a whole record, whichever turn read it.
-pub fn Turns.add_record(edit self, source: Source, take record: Record) {
+pub fn Turns.add_record(edit self, rows: Source, take record: Record) {
   claim @count == old @count and @settled == old @settled and identical(@drawn, old @drawn)
-  claim if (old self).has_no_short(source) and record.bytes.size >= source.min_length {
-    @has_no_short(source)
+  claim if (old self).has_no_short(rows) and record.bytes.size >= rows.min_length {
+    @has_no_short(rows)
   }
 
   claim every limit: Int {
@@ -108,41 +108,41 @@ pub fn Turns.add_record(edit self, source: Source, take record: Record) {
   }
 
   claim every contents: [u8], seed: Int, reach: Size {
-    if (old self).agrees_with(contents, source, seed, reach)
-        and is_record(contents, source.delimiter, record) {
-      @agrees_with(contents, source, seed, reach)
+    if (old self).agrees_with(contents, rows, seed, reach)
+        and is_record(contents, rows.delimiter, record) {
+      @agrees_with(contents, rows, seed, reach)
     }
   }
 
   edit find = @finds.get(record.offset) else return
   if find.record is not none { return }
-  next = record.offset + source.bytes_covered_by(record)
+  next = record.offset + rows.bytes_covered_by(record)
   find.record = record
-  if next < source.size { @known_starts.push_back(next) }
+  if next < rows.size { @known_starts.push_back(next) }
   @drop_accepted_starts()
 }
 
 // Settles each turn that has all its replies, up to the first that doesn't or a complete sample.
-pub fn Turns.settle(edit self, source: Source) {
+pub fn Turns.settle(edit self, rows: Source) {
   claim @count == old @count
-  claim if old @drawn.is_tallied(source) { @drawn.is_tallied(source) }
-  claim if old @drawn.is_all_of(source) { @drawn.is_all_of(source) }
-  claim if (old self).has_no_short(source) { @has_no_short(source) }
+  claim if old @drawn.is_tallied(rows) { @drawn.is_tallied(rows) }
+  claim if old @drawn.is_all_of(rows) { @drawn.is_all_of(rows) }
+  claim if (old self).has_no_short(rows) { @has_no_short(rows) }
   claim every limit: Int {
     if (old self).is_before(limit) { @is_before(limit) }
   }
 
   claim every contents: [u8], seed: Int, reach: Size {
-    if (old self).agrees_with(contents, source, seed, reach) {
-      @agrees_with(contents, source, seed, reach)
+    if (old self).agrees_with(contents, rows, seed, reach) {
+      @agrees_with(contents, rows, seed, reach)
     }
   }
 
-  while @current_glimpse(source) is some(glimpse) {
+  while @current_glimpse(rows) is some(glimpse) {
     if glimpse.start is some(start) and not @drawn.has(start) {
       if @finds.get(start)?.record is none { return }
       find = @finds.swap_remove(start) else panic("it was just there")
-      @drawn.add(source, (take find.record) else panic("it was just there"))
+      @drawn.add(rows, (take find.record) else panic("it was just there"))
     }
 
     @estimator.add(glimpse.share)
@@ -152,8 +152,8 @@ pub fn Turns.settle(edit self, source: Source) {
 }
 
 // Returns the glimpse of the earliest turn that isn't settled, if it's in and the sample needs it.
-fn Turns.current_glimpse(self, source: Source) -> Glimpse? {
-  if @is_complete(source) { none } else { @glimpses.get(@settled) }
+fn Turns.current_glimpse(self, rows: Source) -> Glimpse? {
+  if @is_complete(rows) { none } else { @glimpses.get(@settled) }
 }
 
 // Whether this turn should read on to the end of the record at `start`.
@@ -168,62 +168,50 @@ pub fn Turns.shows_enough(self) -> Bool {
   @drawn.records.size + @finds.size >= @count or @known_starts.is_empty()
 }
 
-pub fn Turns.is_complete(self, source: Source) -> Bool {
-  @drawn.records.size == @count or @drawn.is_all_of(source)
+pub fn Turns.is_complete(self, rows: Source) -> Bool {
+  @drawn.records.size == @count or @drawn.is_all_of(rows)
 }
 
-pub fn Turns.total(self, source: Source) -> Total {
+pub fn Turns.total(self, rows: Source) -> Total {
   // An offset counts as soon as its turn has come, even if its record is still half read.
   var estimator = @estimator
-  if @current_glimpse(source) is some(glimpse) { estimator.add(glimpse.share) }
-  estimator.total(source, @drawn)
+  if @current_glimpse(rows) is some(glimpse) { estimator.add(glimpse.share) }
+  estimator.total(rows, @drawn)
 }
 
 pub fn Turns.into_records(take self) -> List<Record> { @drawn.into_records() }
 
 // The claims above are written in these terms.
 
-// Whether all that's held is true of a source with these contents, and of this seed's offsets.
-pub spec fn Turns.agrees_with(
-  self,
-  contents: [u8],
-  source: Source,
-  seed: Int,
-  reach: Size,
-) -> Bool {
-  every record in @drawn.records { is_record(contents, source.delimiter, record) }
+// Whether all that's held is true of rows with these contents, and of this seed's offsets.
+pub spec fn Turns.agrees_with(self, contents: [u8], rows: Source, seed: Int, reach: Size) -> Bool {
+  every record in @drawn.records { is_record(contents, rows.delimiter, record) }
     and every _, find in @finds {
-      if find.record is some(record) { is_record(contents, source.delimiter, record) }
+      if find.record is some(record) { is_record(contents, rows.delimiter, record) }
     }
     and every entry in @glimpses.entries() {
-      entry.value.is_true(contents, source, reach, nth_roll(source, seed, entry.key).offset)
+      entry.value.is_true(contents, rows, reach, nth_roll(rows, seed, entry.key).offset)
     }
-    and @estimator.has_share == any_near_start(contents, source, seed, reach, @settled)
-    and if keeps_promise(contents, source, 0, source.size) {
-      offsets_of(@drawn.records) == fair_sample(contents, source, seed, @settled)
+    and @estimator.has_share == any_near_start(contents, rows, seed, reach, @settled)
+    and if keeps_promise(contents, rows, 0, rows.size) {
+      offsets_of(@drawn.records) == fair_sample(contents, rows, seed, @settled)
     }
 }
 
-pub spec fn Glimpse.is_true(
-  self,
-  contents: [u8],
-  source: Source,
-  reach: Size,
-  offset: Int,
-) -> Bool {
-  (@share is not none) == is_near_start(contents, source, reach, offset)
-    and if keeps_promise(contents, source, 0, source.size) {
-      match chosen_by(contents, source, offset) {
+pub spec fn Glimpse.is_true(self, contents: [u8], rows: Source, reach: Size, offset: Int) -> Bool {
+  (@share is not none) == is_near_start(contents, rows, reach, offset)
+    and if keeps_promise(contents, rows, 0, rows.size) {
+      match chosen_by(contents, rows, offset) {
         some(chosen) => @start is some(start) and start == chosen
         none => @start is none
       }
     }
 }
 
-pub spec fn Turns.has_no_short(self, source: Source) -> Bool {
-  every record in @drawn.records { record.bytes.size >= source.min_length }
+pub spec fn Turns.has_no_short(self, rows: Source) -> Bool {
+  every record in @drawn.records { record.bytes.size >= rows.min_length }
     and every _, find in @finds {
-      if find.record is some(record) { record.bytes.size >= source.min_length }
+      if find.record is some(record) { record.bytes.size >= rows.min_length }
     }
 }
 
@@ -241,6 +229,6 @@ pub spec fn Turns.is_before(self, limit: Int) -> Bool {
 }
 
 // How many offsets count toward the estimate.
-pub spec fn Turns.counted(self, source: Source) -> Int {
-  if @current_glimpse(source) is none { @settled } else { @settled + 1 }
+pub spec fn Turns.counted(self, rows: Source) -> Int {
+  if @current_glimpse(rows) is none { @settled } else { @settled + 1 }
 }

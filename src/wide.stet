@@ -387,12 +387,12 @@ pub spec fn WideSampler.agrees_with(self, contents: [u8]) -> Bool {
 
 // The same, for what it holds of the contents that follow the header.
 spec fn WideSampler.agrees_with_rows(self, contents: [u8]) -> Bool {
-  source = @layout.rows
-  @next_probe.window.shows(source, contents)
-    and every _, pending in @out { pending.probe.window.shows(source, contents) }
-    and every entry in @half_read.entries() { entry.value.probe.window.shows(source, contents) }
-    and @turns.agrees_with(contents, source, @plan.seed, @plan.reach)
-    and if @too_short is none { @turns.has_no_short(source) }
+  rows = @layout.rows
+  @next_probe.window.shows(rows, contents)
+    and every _, pending in @out { pending.probe.window.shows(rows, contents) }
+    and every entry in @half_read.entries() { entry.value.probe.window.shows(rows, contents) }
+    and @turns.agrees_with(contents, rows, @plan.seed, @plan.reach)
+    and if @too_short is none { @turns.has_no_short(rows) }
 }
 
 // Whether this is the range that's needed next, for an offset that has been given its turn.
@@ -402,6 +402,6 @@ spec fn Pending.is_sound(self, layout: Layout, plan: Plan, next_turn: Int) -> Bo
     and @range == layout.real_range(@probe.next_range(layout.rows))
 }
 
-spec fn has_turn(probe: Probe, source: Source, plan: Plan, turn: Int) -> Bool {
-  probe.is_waiting(source, plan.reach) and probe.offset == nth_roll(source, plan.seed, turn).offset
+spec fn has_turn(probe: Probe, rows: Source, plan: Plan, turn: Int) -> Bool {
+  probe.is_waiting(rows, plan.reach) and probe.offset == nth_roll(rows, plan.seed, turn).offset
 }
