@@ -7,6 +7,7 @@ import sorted { SortedMap }
 import ./choice { any_near_start, chosen_by, fair_sample, is_near_start, nth_roll }
 import ./drawn { Drawn, offsets_of }
 import ./estimate { Estimator, Total }
+import ./missing { Missing }
 import ./records { is_record, keeps_promise }
 import ./source { Record, Source }
 
@@ -24,9 +25,7 @@ pub type Turns {
   estimator: Estimator = Estimator.new(),               // It covers just the settled turns.
   glimpses: SortedMap<Int, Glimpse> = SortedMap.new(),  // By turn, for those that aren't settled.
   finds: Map<Size, Find> = Map(),                       // By the record's start.
-  // The starts of the first record and of each that follows a whole one. They leave the front once
-  // a turn has accepted them, so this is only empty if no record is known to be missing.
-  known_starts: Deque<Size>,
+  missing: Missing = Missing.new(),
 }
   claim @glimpses.is_valid() and @settled >= 0 and @drawn.records.size <= @count
   claim every start, find in @finds {
@@ -38,11 +37,7 @@ pub type Turns {
   }
   claim @estimator.has_share or @drawn.records.is_empty()
 
-pub fn Turns.new(count: Size) -> Turns {
-  var known_starts = Deque<Size>()
-  known_starts.push_back(0)
-  Turns { count, known_starts }
-}
+pub fn Turns.new(count: Size) -> Turns { Turns { count } }
 
 // Takes in what a turn's first range showed.
 pub fn Turns.add_glimpse(edit self, turn: Int, glimpse: Glimpse) {
@@ -70,14 +65,7 @@ pub fn Turns.add_glimpse(edit self, turn: Int, glimpse: Glimpse) {
 
   edit find = @finds.get_or_insert(start, Find { turn, record: none })
   find.turn = min(find.turn, turn)
-  @drop_accepted_starts()
   @drop_surplus()
-}
-
-fn Turns.drop_accepted_starts(edit self) {
-  while @known_starts.first() is some(start) and (@drawn.has(start) or @finds.has(start)) {
-    _ = @known_starts.pop_front()
-  }
 }
 
 // Forgets the latest turns while they have more records than the sample will take.
@@ -116,13 +104,12 @@ pub fn Turns.add_record(edit self, rows: Source, take record: Record) {
 
   edit find = @finds.get(record.offset) else return
   if find.record is not none { return }
-  next = record.offset + rows.bytes_covered_by(record)
+  @missing.add_next(rows, record)
   find.record = record
-  if next < rows.size { @known_starts.push_back(next) }
-  @drop_accepted_starts()
 }
 
 // Settles each turn that has all its replies, up to the first that doesn't or a complete sample.
+// Call this after taking in each reply.
 pub fn Turns.settle(edit self, rows: Source) {
   claim @count == old @count
   claim if old @drawn.is_tallied(rows) { @drawn.is_tallied(rows) }
@@ -138,6 +125,7 @@ pub fn Turns.settle(edit self, rows: Source) {
     }
   }
 
+  @missing.drop_accepted(start => @drawn.has(start) or @finds.has(start))
   while @current_glimpse(rows) is some(glimpse) {
     if glimpse.start is some(start) and not @drawn.has(start) {
       if @finds.get(start)?.record is none { return }
@@ -161,11 +149,11 @@ pub fn Turns.wants_rest(self, turn: Int, start: Size) -> Bool {
   @finds.get(start) is some(find) and find.turn == turn and find.record is none
 }
 
-// Whether the replies in hand show `count` records, or may show all of the source's. If none is
-// known to be missing, only the end of a half-read record can tell whether there's another. New
-// offsets would go on for as long as that reply is late, and might have nothing left to find.
-pub fn Turns.shows_enough(self) -> Bool {
-  @drawn.records.size + @finds.size >= @count or @known_starts.is_empty()
+// Whether the replies in hand show fewer than `count` records, and another is known to exist.
+// Without that second test, a draw that asks for more records than there are would go on trying
+// offsets for as long as one reply is late, with nothing left to find.
+pub fn Turns.wants_new_offset(self) -> Bool {
+  @drawn.records.size + @finds.size < @count and @missing.is_any_known()
 }
 
 pub fn Turns.is_complete(self, rows: Source) -> Bool {

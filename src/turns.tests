@@ -49,10 +49,10 @@ test "a record that's hit twice takes the earlier turn, and isn't read again if 
   var turns = Turns.new(3)
   turns.accept(2, 70)
   turns.accept(1, 30)
-  expect not turns.shows_enough()
+  expect turns.wants_new_offset()
 
   turns.half_read(0, 70)
-  expect turns.starts() == [70, 30] and not turns.shows_enough()
+  expect turns.starts() == [70, 30] and turns.wants_new_offset()
   expect not turns.wants_rest(0, 70)
 }
 
@@ -68,21 +68,21 @@ test "a long record isn't read on once earlier turns have enough others" {
   var turns = Turns.new(2)
   turns.half_read(3, 70)
   turns.half_read(2, 30)
-  expect turns.shows_enough() and turns.wants_rest(3, 70)
+  expect not turns.wants_new_offset() and turns.wants_rest(3, 70)
 
   turns.half_read(1, 50)
-  expect turns.shows_enough() and not turns.wants_rest(3, 70)
+  expect not turns.wants_new_offset() and not turns.wants_rest(3, 70)
   expect turns.wants_rest(1, 50) and turns.wants_rest(2, 30)
 }
 
 test "all of a source's records are enough, even before their turns have come" {
   var turns = Turns.new(20)
   for turn in 1..=20 {
-    expect turns.shows_enough() == (turn > 19)
+    expect turns.wants_new_offset() == (turn <= 19)
     turns.accept(turn, (turn - 1) / 2 * 10)
   }
 
-  expect turns.shows_enough() and not turns.is_complete(tens)
+  expect not turns.wants_new_offset() and not turns.is_complete(tens)
   turns.reject(0)
   expect turns.is_complete(tens) and turns.total(tens) == :exactly(10)
 }
@@ -90,11 +90,11 @@ test "all of a source's records are enough, even before their turns have come" {
 test "a half-read record may fill the gap that it starts, until its end shows that it doesn't" {
   var turns = Turns.new(20)
   for turn, start in [0, 10, 20, 30, 60, 70, 80, 90] { turns.accept(turn, start) }
-  expect not turns.shows_enough()
+  expect turns.wants_new_offset()
 
   turns.half_read(8, 40)
-  expect turns.shows_enough()
+  expect not turns.wants_new_offset()
 
   turns.read_rest(40)
-  expect not turns.shows_enough()
+  expect turns.wants_new_offset()
 }

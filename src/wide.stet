@@ -181,7 +181,7 @@ fn WideSampler.next_pending(edit self) -> Pending? {
     return Pending { range, turn: entry.key, probe: take entry.value.probe }
   }
 
-  if @has_run_out or @turns.shows_enough() { return none }
+  if @has_run_out or not @turns.wants_new_offset() { return none }
   range = @layout.real_range(@next_probe.next_range(@layout.rows))
   if not @charge(range) { return none }
   probe = replace(edit @next_probe, random_probe(@layout.rows, @plan.reach, edit @rng))
