@@ -11,17 +11,17 @@ part src/batches, src/outcome, src/wide
 
 import random
 import sorted { SortedMap }
-import ./src/choice { fair_sample, is_near_start, nth_roll }
+import ./src/choice { fair_sample, nth_roll }
 import ./src/coverage
 import ./src/drawn { Drawn, offsets_of }
 import ./src/estimate { Estimator }
 import ./src/layout { Layout }
-import ./src/probe as probes { Probe, is_as_chosen }
+import ./src/probe { Probe }
 import ./src/records { is_record, keeps_promise }
 import ./src/rows { are_all_rows, cut_contents, cut_offsets, cut_source, header_span, is_header }
 import ./src/rows { is_row, rows_keep_promise }
 import ./src/source as sources
-import ./src/turns { Glimpse, Turns }
+import ./src/turns { Turns }
 
 pub type Source = sources.Source
 pub type Range = sources.Range
@@ -323,47 +323,15 @@ pub fn Sampler.supply(edit self, bytes: [u8]) fails WrongSize {
 
   is_first_read = @probe.window.bytes.is_empty()
   @probe.extend(bytes)
-  if is_first_read {
-    share = @probe.share(@layout.rows)
-    prove every contents: [u8] {
-      if @probe.window.shows(@layout.rows, contents) {
-        (share is not none) == is_near_start(contents, @layout.rows, @plan.reach, @probe.offset)
-      }
-    } by {
-      probes.has_share_near_start(@probe, @layout.rows, @plan.reach, contents)
-    }
-
-    @estimator.add(share)
-  }
+  if is_first_read { @estimator.add(@probe.share(@layout.rows)) }
 
   // An offset seldom hits a short record, so its neighbors are checked too.
   if @too_short is none { @too_short = @layout.first_short_row(@probe.window) }
 
-  verdict = @probe.verdict(@layout.rows)
-  prove every contents: [u8] {
-    if @probe.window.shows(@layout.rows, contents)
-        and keeps_promise(contents, @layout.rows, 0, @layout.rows.size) {
-      is_as_chosen(contents, @layout.rows, @probe.offset, verdict)
-    }
-  } by {
-    probes.verdict_is_as_chosen(@probe, @layout.rows, contents)
-  }
-
-  match verdict {
+  match @probe.verdict(@layout.rows) {
     // A record that has already been drawn isn't worth reading to its end again.
     :needs_more(start) => if not @drawn.has(start) { return }
-    :accepted(record) => {
-      // The record is in view, so it would have been found above if it were short.
-      prove every contents: [u8] {
-        if @layout.has_rows_of(contents, @source)
-            and @probe.window.shows(@layout.rows, cut_contents(contents, @source))
-            and @too_short is none {
-          record.bytes.size >= @layout.rows.min_length
-        }
-      }
-
-      @drawn.add(@layout.rows, record)
-    }
+    :accepted(record) => @drawn.add(@layout.rows, record)
     :rejected => {}
   }
 

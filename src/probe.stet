@@ -19,6 +19,9 @@ pub type Probe { pub readonly offset: Int, reach: Int, pub readonly window: Wind
 // `needs_more` is for a record that's accepted, but whose end hasn't been read yet.
 pub type Verdict = accepted(Record) | rejected | needs_more(start: Size)
 
+// What an offset's first range showed: its share, and the start of the record that it accepts.
+pub data Glimpse { share: F64?, start: Size? }
+
 // Starts a probe that looks `reach` bytes to each side of `offset`, or further if that's what it
 // takes to see the start of any record that it might accept.
 pub fn Probe.new(rows: Source, offset: Int, reach: Size) -> Probe {
@@ -56,6 +59,21 @@ pub fn Probe.verdict(self, rows: Source) -> Verdict {
     }
   }
 
+  // An accepted record is in view, so a search for short ones would have found it.
+  claim every contents: [u8] {
+    if @window.shows(rows, contents)
+        and keeps_promise(contents, rows, @window.start, @window.end())
+        and result is :accepted(record) {
+      record.bytes.size >= rows.min_length
+    }
+  }
+
+  claim every contents: [u8], reach: Size {
+    if @surrounds_offset(rows, reach, contents) and keeps_promise(contents, rows, 0, rows.size) {
+      is_as_chosen(contents, rows, @offset, result)
+    }
+  }
+
   start = @accepted_start(rows) else return :rejected
   length = @window.record_length(rows, start) else return :needs_more(start)
   :accepted(@window.record(start, length))
@@ -63,6 +81,14 @@ pub fn Probe.verdict(self, rows: Source) -> Verdict {
 
 // Returns the start of the record that this offset accepts, once the first range has been read.
 pub fn Probe.accepted_start(self, rows: Source) -> Size? {
+  claim every contents: [u8], reach: Size {
+    if @surrounds_offset(rows, reach, contents) and keeps_promise(contents, rows, 0, rows.size) {
+      is_chosen_start(contents, rows, @offset, result)
+    }
+  } by {
+    finds_chosen_start(self, rows, reach, contents)
+  }
+
   start = try @window.record_start(rows, @offset)
   if @offset - start < rows.min_span() { start } else { none }
 }
@@ -72,11 +98,29 @@ pub fn Probe.accepted_start(self, rows: Source) -> Size? {
 // Each record is shared equally among its offsets, or just its first `reach` offsets if it has
 // more. So its shares add up to 1 however long it is, and the first range is enough to know them.
 pub fn Probe.share(self, rows: Source) -> F64? {
+  claim every contents: [u8], reach: Size {
+    if @surrounds_offset(rows, reach, contents) {
+      (result is not none) == is_near_start(contents, rows, reach, @offset)
+    }
+  } by {
+    finds_near_start(self, rows, reach, contents)
+  }
+
   start = try @window.record_start(rows, @offset)
   if @offset - start >= @reach { return none }
   length = @window.record_length(rows, start) else return 1.0 / F64(@reach)
   1.0 / F64(min(length + rows.delimiter.size, @reach))
 }
+
+pub fn Probe.glimpse(self, rows: Source) -> Glimpse {
+  claim every contents: [u8], reach: Size {
+    if @surrounds_offset(rows, reach, contents) { result.is_true(contents, rows, reach, @offset) }
+  }
+
+  Glimpse { share: @share(rows), start: @accepted_start(rows) }
+}
+
+// The claims above are written in these terms.
 
 // Whether this probe was started with that reach, and has either read nothing, or read its first
 // range and not yet come to the end of the rows.
@@ -91,6 +135,29 @@ pub spec fn Probe.has_first_range(self, rows: Source) -> Bool {
   not @window.bytes.is_empty() and @window.start <= min(@offset, rows.size) <= @window.end()
 }
 
+// Whether this probe was started with that reach, and has its first range of these contents.
+pub spec fn Probe.surrounds_offset(self, rows: Source, reach: Size, contents: [u8]) -> Bool {
+  @window.shows(rows, contents)
+    and 0 <= @offset < rows.size + rows.delimiter.size
+    and @reach == max(reach, rows.min_length + rows.delimiter.size)
+    and @window.start <= max(0, @offset - @reach - rows.delimiter.size)
+    and min(@offset, rows.size) <= @window.end()
+}
+
+pub spec fn Glimpse.is_true(self, contents: [u8], rows: Source, reach: Size, offset: Int) -> Bool {
+  (@share is not none) == is_near_start(contents, rows, reach, offset)
+    and if keeps_promise(contents, rows, 0, rows.size) {
+      is_chosen_start(contents, rows, offset, @start)
+    }
+}
+
+pub spec fn is_chosen_start(contents: [u8], rows: Source, offset: Int, found: Size?) -> Bool {
+  match chosen_by(contents, rows, offset) {
+    some(chosen) => found is some(start) and start == chosen
+    none => found is none
+  }
+}
+
 pub spec fn is_as_chosen(contents: [u8], rows: Source, offset: Int, verdict: Verdict) -> Bool {
   match verdict {
     :accepted(record) => chosen_by(contents, rows, offset) is some(start) and start == record.offset
@@ -99,15 +166,19 @@ pub spec fn is_as_chosen(contents: [u8], rows: Source, offset: Int, verdict: Ver
   }
 }
 
-// Once its first range is in, a probe accepts just the record that its offset ought to choose.
-pub proof fn verdict_is_as_chosen(probe: Probe, rows: Source, contents: [u8]) {
-  require probe.window.shows(rows, contents), keeps_promise(contents, rows, 0, rows.size)
-  require 0 <= probe.offset < rows.size + rows.delimiter.size
-  require probe.window.start <= max(0, probe.offset - rows.min_length - 2 * rows.delimiter.size)
-  require min(probe.offset, rows.size) <= probe.window.end()
+// A probe sees the start of the record that its offset ought to choose, and no other that's as
+// near.
+proof fn finds_chosen_start(probe: Probe, rows: Source, reach: Size, contents: [u8]) {
+  require probe.surrounds_offset(rows, reach, contents), keeps_promise(contents, rows, 0, rows.size)
 
-  claim if probe.verdict(rows) returns verdict {
-    is_as_chosen(contents, rows, probe.offset, verdict)
+  spec seen = probe.window.record_start(rows, probe.offset)
+
+  claim if chosen_by(contents, rows, probe.offset) is some(chosen) {
+    seen is some(start) and start == chosen
+  } else {
+    if seen is some(start) {
+      probe.offset >= start + rows.min_length + rows.delimiter.size
+    }
   }
 
   if chosen_by(contents, rows, probe.offset) is some(start) {
@@ -122,17 +193,13 @@ pub proof fn verdict_is_as_chosen(probe: Probe, rows: Source, contents: [u8]) {
   }
 }
 
-// Once its first range is in, a probe has a share just if its offset is near a record's start.
-pub proof fn has_share_near_start(probe: Probe, rows: Source, reach: Size, contents: [u8]) {
-  require probe.window.shows(rows, contents)
-  require 0 <= probe.offset < rows.size + rows.delimiter.size
-  require probe.reach == max(reach, rows.min_length + rows.delimiter.size)
-  require probe.window.start <= max(0, probe.offset - probe.reach - rows.delimiter.size)
-  require min(probe.offset, rows.size) <= probe.window.end()
+// A probe sees a start within its reach just if its offset is near one.
+proof fn finds_near_start(probe: Probe, rows: Source, reach: Size, contents: [u8]) {
+  require probe.surrounds_offset(rows, reach, contents)
 
-  claim if probe.share(rows) returns share {
-    (share is not none) == is_near_start(contents, rows, reach, probe.offset)
-  }
+  claim is_near_start(contents, rows, reach, probe.offset)
+    == (probe.window.record_start(rows, probe.offset) is some(start)
+      and probe.offset - start < probe.reach)
 
   if last_start(contents, rows.delimiter, probe.offset) is some(start) {
     end = record_end(contents, rows.delimiter, start)

@@ -4,15 +4,13 @@
 // ones, which need fewer reads, and those in whichever part of the source answers soonest.
 
 import sorted { SortedMap }
-import ./choice { any_near_start, chosen_by, fair_sample, is_near_start, nth_roll }
+import ./choice { any_near_start, fair_sample, nth_roll }
 import ./drawn { Drawn, offsets_of }
 import ./estimate { Estimator, Total }
 import ./missing { Missing }
+import ./probe { Glimpse }
 import ./records { is_record, keeps_promise }
 import ./source { Record, Source }
-
-// What an offset's first range showed: its share, and the start of the record that it accepts.
-pub data Glimpse { share: F64?, start: Size? }
 
 // A record that's accepted but not yet drawn, and the earliest turn that's known to accept it.
 // `record` is none until its end has been read.
@@ -183,16 +181,6 @@ pub spec fn Turns.agrees_with(self, contents: [u8], rows: Source, seed: Int, rea
     and @estimator.has_share == any_near_start(contents, rows, seed, reach, @settled)
     and if keeps_promise(contents, rows, 0, rows.size) {
       offsets_of(@drawn.records) == fair_sample(contents, rows, seed, @settled)
-    }
-}
-
-pub spec fn Glimpse.is_true(self, contents: [u8], rows: Source, reach: Size, offset: Int) -> Bool {
-  (@share is not none) == is_near_start(contents, rows, reach, offset)
-    and if keeps_promise(contents, rows, 0, rows.size) {
-      match chosen_by(contents, rows, offset) {
-        some(chosen) => @start is some(start) and start == chosen
-        none => @start is none
-      }
     }
 }
 

@@ -253,76 +253,18 @@ pub fn WideSampler.supply(edit self, request: Request, bytes: [u8]) fails NotOut
   pending.probe.extend(bytes)
   Pending { turn, probe, .. } = take pending
   if @too_short is none { @too_short = @layout.first_short_row(probe.window) }
-  prove every contents: [u8] {
-    if (old self).agrees_with(contents) and appears_at(contents, bytes, request.range.offset) {
-      @layout.has_rows_of(contents, @source)
-        and probe.window.shows(@layout.rows, cut_contents(contents, @source))
-        and if @too_short is none {
-          keeps_promise(
-            cut_contents(contents, @source),
-            @layout.rows,
-            probe.window.start,
-            probe.window.end(),
-          )
-        }
-    }
-  }
-
-  verdict = probe.verdict(@layout.rows)
-  if is_first_read {
-    glimpse = Glimpse {
-      share: probe.share(@layout.rows),
-      start: probe.accepted_start(@layout.rows),
-    }
-
-    prove every contents: [u8] {
-      if probe.window.shows(@layout.rows, contents) {
-        glimpse.is_true(contents, @layout.rows, @plan.reach, probe.offset)
-      }
-    } by {
-      probes.has_share_near_start(probe, @layout.rows, @plan.reach, contents)
-      if keeps_promise(contents, @layout.rows, 0, @layout.rows.size) {
-        probes.verdict_is_as_chosen(probe, @layout.rows, contents)
-      }
-    }
-
-    @turns.add_glimpse(turn, glimpse)
-  }
-
-  match verdict {
+  if is_first_read { @turns.add_glimpse(turn, probe.glimpse(@layout.rows)) }
+  match probe.verdict(@layout.rows) {
     :needs_more(start) => {
       // An importer's release proves the claim on `half_read` again, and this keeps that steady.
       prove has_turn(probe, @layout.rows, @plan, turn)
       _ = @half_read.put(turn, HalfRead { start, probe })
     }
-    :accepted(record) => {
-      // The record is in view, so it would have been found above if it were short.
-      prove every contents: [u8] {
-        if @layout.has_rows_of(contents, @source)
-            and probe.window.shows(@layout.rows, cut_contents(contents, @source))
-            and @too_short is none {
-          record.bytes.size >= @layout.rows.min_length
-        }
-      }
-
-      @turns.add_record(@layout.rows, record)
-    }
+    :accepted(record) => @turns.add_record(@layout.rows, record)
     :rejected => {}
   }
 
   @turns.settle(@layout.rows)
-  prove every contents: [u8] {
-    if (old self).agrees_with(contents) and appears_at(contents, bytes, request.range.offset) {
-      @turns.agrees_with(cut_contents(contents, @source), @layout.rows, @plan.seed, @plan.reach)
-        and if @too_short is none { @turns.has_no_short(@layout.rows) }
-    }
-  }
-
-  prove every contents: [u8] {
-    if (old self).agrees_with(contents) and appears_at(contents, bytes, request.range.offset) {
-      @agrees_with_rows(cut_contents(contents, @source))
-    }
-  }
 }
 
 // Returns what has been drawn. You can call it at any time, even with ranges out.
