@@ -13,11 +13,11 @@ import random
 import sorted { SortedMap }
 import ./src/choice { fair_sample, nth_roll }
 import ./src/coverage
-import ./src/drawn { Drawn, offsets_of }
+import ./src/drawn { Drawn }
 import ./src/estimate { Estimator }
 import ./src/layout { Layout }
 import ./src/probe { Probe }
-import ./src/records { is_record, keeps_promise }
+import ./src/records { keeps_promise }
 import ./src/rows { are_all_rows, cut_contents, cut_offsets, cut_source, header_span, is_header }
 import ./src/rows { is_row, rows_keep_promise }
 import ./src/source as sources
@@ -356,26 +356,13 @@ pub fn Sampler.finish(take self) -> Outcome {
           old @spent.reads - old @header_reads,
         )
     }
-  } by {
-    if not (old @layout).wants_header() {
-      coverage.only_all_records_fill_source(
-        cut_contents(contents, old @source),
-        old @layout.rows,
-        old @drawn.records,
-      )
-    }
   }
 
-  is_complete = @is_complete()
-  total = @estimator.total(@layout.rows, @drawn)
-  records = @layout.real_records(@drawn.into_records())
-  sample = Sample { records, total, spent: @spent, header: @layout.header }
-  outcome_of(sample, @too_short, is_complete)
+  outcome_of(@layout, take @drawn, @estimator, @plan.count, @spent, @too_short)
 }
 
 fn Sampler.is_complete(self) -> Bool {
-  not @layout.wants_header()
-    and (@drawn.records.size == @plan.count or @drawn.is_all_of(@layout.rows))
+  not @layout.wants_header() and @drawn.is_complete(@layout.rows, @plan.count)
 }
 
 // The claims above are written in these terms.
@@ -401,13 +388,10 @@ pub spec fn Sampler.agrees_with(self, contents: [u8]) -> Bool {
 spec fn Sampler.agrees_with_rows(self, contents: [u8]) -> Bool {
   rows = @layout.rows
   @probe.window.shows(rows, contents)
-    and every record in @drawn.records { is_record(contents, rows.delimiter, record) }
+    and @drawn.agrees_with(contents, rows, @plan.seed, @tries)
     and if @too_short is none { are_long_enough(@drawn.records, rows) }
     and @estimator.has_share
       == choice.any_near_start(contents, rows, @plan.seed, @plan.reach, @estimator.probes)
-    and if keeps_promise(contents, rows, 0, rows.size) {
-      offsets_of(@drawn.records) == fair_sample(contents, rows, @plan.seed, @tries)
-    }
 }
 
 // A claim can add up the results of calls but not their arguments, so these two go together.

@@ -1,5 +1,7 @@
 // The distinct records that have been accepted so far.
 
+import ./choice { fair_sample }
+import ./records { is_record, keeps_promise }
 import ./source { Record, Source }
 
 pub type Drawn {
@@ -37,7 +39,20 @@ pub fn Drawn.has(self, offset: Size) -> Bool { @offsets.has(offset) }
 
 pub fn Drawn.is_all_of(self, rows: Source) -> Bool { @covered_bytes == rows.size }
 
+pub fn Drawn.is_complete(self, rows: Source, count: Size) -> Bool {
+  @records.size == count or @is_all_of(rows)
+}
+
 pub fn Drawn.into_records(take self) -> List<Record> { take @records }
+
+// Whether these are records of those contents and, if the promise is true, just the ones that the
+// seed's first offsets choose.
+pub spec fn Drawn.agrees_with(self, contents: [u8], rows: Source, seed: Int, tries: Int) -> Bool {
+  every record in @records { is_record(contents, rows.delimiter, record) }
+    and if keeps_promise(contents, rows, 0, rows.size) {
+      offsets_of(@records) == fair_sample(contents, rows, seed, tries)
+    }
+}
 
 // Whether `covered_bytes` is up to date.
 pub spec fn Drawn.is_tallied(self, rows: Source) -> Bool {

@@ -2,7 +2,37 @@
 
 part of dipstick
 
-fn outcome_of(take sample: Sample, too_short: Record?, is_complete: Bool) -> Outcome {
+fn outcome_of(
+  layout: Layout,
+  take drawn: Drawn,
+  estimator: Estimator,
+  count: Size,
+  spent: Budget,
+  too_short: Record?,
+) -> Outcome {
+  proved require drawn.is_tallied(layout.rows)
+
+  // Counting bytes is enough to tell that every row has been drawn.
+  claim every contents: [u8], source: Source, seed: Int, tries: Int {
+    if layout.has_rows_of(contents, source)
+        and (old drawn).agrees_with(cut_contents(contents, source), layout.rows, seed, tries) {
+      are_all_rows(contents, source, sample_in(result).records)
+          == (old drawn).is_all_of(layout.rows)
+        and (are_all_rows(contents, source, sample_in(result).records)
+          or (old drawn).records.size < layout.rows.size)
+    }
+  } by {
+    coverage.only_all_records_fill_source(
+      cut_contents(contents, source),
+      layout.rows,
+      old drawn.records,
+    )
+  }
+
+  is_complete = not layout.wants_header() and drawn.is_complete(layout.rows, count)
+  total = estimator.total(layout.rows, drawn)
+  records = layout.real_records(drawn.into_records())
+  sample = Sample { records, total, spent, header: layout.header }
   if too_short is some(record) { return :biased(sample, record) }
   if is_complete { :uniform(sample) } else { :partial(sample) }
 }

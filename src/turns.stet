@@ -4,12 +4,12 @@
 // ones, which need fewer reads, and those in whichever part of the source answers soonest.
 
 import sorted { SortedMap }
-import ./choice { any_near_start, fair_sample, nth_roll }
-import ./drawn { Drawn, offsets_of }
-import ./estimate { Estimator, Total }
+import ./choice { any_near_start, nth_roll }
+import ./drawn { Drawn }
+import ./estimate { Estimator }
 import ./missing { Missing }
 import ./probe { Glimpse }
-import ./records { is_record, keeps_promise }
+import ./records { is_record }
 import ./source { Record, Source }
 
 // A record that's accepted but not yet drawn, and the earliest turn that's known to accept it.
@@ -154,24 +154,21 @@ pub fn Turns.wants_new_offset(self) -> Bool {
   @drawn.records.size + @finds.size < @count and @missing.is_any_known()
 }
 
-pub fn Turns.is_complete(self, rows: Source) -> Bool {
-  @drawn.records.size == @count or @drawn.is_all_of(rows)
-}
+pub fn Turns.is_complete(self, rows: Source) -> Bool { @drawn.is_complete(rows, @count) }
 
-pub fn Turns.total(self, rows: Source) -> Total {
-  // An offset counts as soon as its turn has come, even if its record is still half read.
+// Returns the records that have been drawn, and the estimator for the offsets that count. One
+// counts as soon as its turn has come, even if its record is still half read.
+pub fn Turns.finish(take self, rows: Source) -> (Drawn, Estimator) {
   var estimator = @estimator
   if @current_glimpse(rows) is some(glimpse) { estimator.add(glimpse.share) }
-  estimator.total(rows, @drawn)
+  (take @drawn, estimator)
 }
-
-pub fn Turns.into_records(take self) -> List<Record> { @drawn.into_records() }
 
 // The claims above are written in these terms.
 
 // Whether all that's held is true of rows with these contents, and of this seed's offsets.
 pub spec fn Turns.agrees_with(self, contents: [u8], rows: Source, seed: Int, reach: Size) -> Bool {
-  every record in @drawn.records { is_record(contents, rows.delimiter, record) }
+  @drawn.agrees_with(contents, rows, seed, @settled)
     and every _, find in @finds {
       if find.record is some(record) { is_record(contents, rows.delimiter, record) }
     }
@@ -179,9 +176,6 @@ pub spec fn Turns.agrees_with(self, contents: [u8], rows: Source, seed: Int, rea
       entry.value.is_true(contents, rows, reach, nth_roll(rows, seed, entry.key).offset)
     }
     and @estimator.has_share == any_near_start(contents, rows, seed, reach, @settled)
-    and if keeps_promise(contents, rows, 0, rows.size) {
-      offsets_of(@drawn.records) == fair_sample(contents, rows, seed, @settled)
-    }
 }
 
 pub spec fn Turns.has_no_short(self, rows: Source) -> Bool {

@@ -1,3 +1,5 @@
+import ./estimate { Total }
+
 // Ten records of nine bytes, which start at 0, 10, 20 and so on.
 const tens = Source { size: 100, delimiter: "\n".bytes, min_length: 9 }
 
@@ -23,17 +25,22 @@ fn Turns.accept(edit self, turn: Int, start: Size) {
 
 fn Turns.starts(self) -> List<Size> { @drawn.records.map(record => record.offset) }
 
+fn Turns.total(self) -> Total {
+  (drawn, estimator) = (copy self).finish(tens)
+  estimator.total(tens, drawn)
+}
+
 test "a record and its share wait for every earlier turn" {
   var turns = Turns.new(3)
   turns.accept(2, 70)
   turns.reject(1)
-  expect turns.starts() == [] and turns.total(tens) == :unknown
+  expect turns.starts() == [] and turns.total() == :unknown
 
   turns.half_read(0, 30)
-  expect turns.starts() == [] and turns.total(tens) == :about(10)
+  expect turns.starts() == [] and turns.total() == :about(10)
 
   turns.read_rest(30)
-  expect turns.starts() == [30, 70] and turns.total(tens) == :about(7)
+  expect turns.starts() == [30, 70] and turns.total() == :about(7)
 }
 
 test "turns after a complete sample count for nothing" {
@@ -42,7 +49,7 @@ test "turns after a complete sample count for nothing" {
   turns.accept(2, 70)
   turns.accept(0, 30)
   turns.accept(3, 50)
-  expect turns.starts() == [30] and turns.total(tens) == :about(10)
+  expect turns.starts() == [30] and turns.total() == :about(10)
 }
 
 test "a record that's hit twice takes the earlier turn, and isn't read again if it's in hand" {
@@ -84,7 +91,7 @@ test "all of a source's records are enough, even before their turns have come" {
 
   expect not turns.wants_new_offset() and not turns.is_complete(tens)
   turns.reject(0)
-  expect turns.is_complete(tens) and turns.total(tens) == :exactly(10)
+  expect turns.is_complete(tens) and turns.total() == :exactly(10)
 }
 
 test "a half-read record may fill the gap that it starts, until its end shows that it doesn't" {

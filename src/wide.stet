@@ -283,21 +283,10 @@ pub fn WideSampler.finish(take self) -> Outcome {
           (old self).offsets_counted(),
         )
     }
-  } by {
-    if not (old @layout).wants_header() {
-      coverage.only_all_records_fill_source(
-        cut_contents(contents, old @source),
-        old @layout.rows,
-        old @turns.drawn.records,
-      )
-    }
   }
 
-  is_complete = not @layout.wants_header() and @turns.is_complete(@layout.rows)
-  total = @turns.total(@layout.rows)
-  records = @layout.real_records(@turns.into_records())
-  sample = Sample { records, total, spent: @spent, header: @layout.header }
-  outcome_of(sample, @too_short, is_complete)
+  (drawn, estimator) = (take @turns).finish(@layout.rows)
+  outcome_of(@layout, drawn, estimator, @plan.count, @spent, @too_short)
 }
 
 // The claims above are written in these terms.
