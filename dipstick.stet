@@ -7,7 +7,7 @@
 
 pub module
 
-part src/batches, src/outcome, src/wide
+part src/batches, src/outcome, src/row_sampler, src/wide
 
 import random
 import sorted { SortedMap }
@@ -15,6 +15,7 @@ import ./src/choice { fair_sample, nth_roll }
 import ./src/coverage
 import ./src/drawn { Drawn }
 import ./src/estimate { Estimator }
+import ./src/header { HeaderSearch }
 import ./src/layout { Layout }
 import ./src/probe { Probe }
 import ./src/records { keeps_promise }
@@ -122,7 +123,7 @@ pub fn draw<E>(source: Source, plan: Plan, read_range: fn(Range) -> List<u8> fai
         source,
         plan,
         sample_in(result),
-        ask.calls.size - Layout.extend.calls.size,
+        ask.calls.size - HeaderSearch.extend.calls.size,
       )
     }
   }
@@ -139,7 +140,7 @@ pub fn draw<E>(source: Source, plan: Plan, read_range: fn(Range) -> List<u8> fai
     decreases sampler.plan.budget.reads - sampler.spent.reads
     invariant sampler.plan == plan and sampler.source == source
     invariant sampler.spent.reads == ask.calls.size
-    invariant sampler.header_reads == Layout.extend.calls.size
+    invariant sampler.header_reads == HeaderSearch.extend.calls.size
     invariant sampler.spent.bytes == bytes_received() and replies_have_right_sizes()
     invariant every contents: [u8] {
       if contents.size == source.size and replies_match(contents) {
@@ -161,51 +162,34 @@ fn ask<E>(range: Range, read_range: fn(Range) -> List<u8> fails E) -> List<u8> f
   read_range(range)
 }
 
+// A seed's offsets depend on the size of the rows, so none is tried until any header has been read.
+type Stage<Rows: Owned> = header(HeaderSearch) | rows(Rows)
+
 // A draw in progress. Call `supply` with the bytes of each `next_range`, and then `finish`.
 pub type Sampler {
   pub readonly source: Source,
   pub readonly plan: Plan,
-  layout: Layout,
-  rng: random.Rng,
-  probe: Probe,  // Its offsets, and those in `drawn`, are counted from the first row.
-  drawn: Drawn = Drawn.new(),
-  estimator: Estimator = Estimator.new(),
+  stage: Stage<RowSampler>,
   pub readonly spent: Budget = Budget { reads: 0, bytes: 0 },
   too_short: Record? = none,
-  tries: ProofOnly<Int> = proof_only(0),  // How many offsets have been accepted or rejected.
   header_reads: ProofOnly<Int> = proof_only(0),
 }
   claim @spent.reads <= @plan.budget.reads and @spent.bytes <= @plan.budget.bytes
-  claim sources.cannot_overlap(@source.delimiter) and @layout.is_for(@source)
-  claim @probe.is_waiting(@layout.rows, @plan.reach)
-  claim @probe.window.bytes.size <= @spent.bytes
+  claim sources.cannot_overlap(@source.delimiter) and 0 <= @header_reads <= @spent.reads
   // Nothing else is read until the header has been.
-  claim if @layout.wants_header() {
-    @header_reads == @spent.reads and @layout.bytes_read() == @spent.bytes and @too_short is none
-  } else {
-    @layout.rows_start <= @spent.bytes
+  claim if @stage is :header(search) {
+    search.is_for(@source)
+      and @header_reads == @spent.reads
+      and search.bytes_read() == @spent.bytes
+      and @too_short is none
   }
-  // A probe is only kept for another range if its record is a new one.
-  claim if @probe.has_first_range(@layout.rows) {
-    @probe.accepted_start(@layout.rows) is some(start) and not @drawn.has(start)
+  claim if @stage is :rows(rows) {
+    rows.layout.is_for(@source)
+      and rows.plan == @plan
+      and rows.has_taken(@spent.reads - @header_reads)
+      and rows.layout.rows_start <= @spent.bytes
+      and rows.probe.window.bytes.size <= @spent.bytes
   }
-  claim 0 <= @header_reads <= @spent.reads and if @spent.reads == 0 { @spent.bytes == 0 }
-  claim if @spent.reads == @header_reads {
-    @estimator.probes == 0 and not @estimator.has_share
-  } else {
-    @estimator.probes > 0
-  }
-  // An offset that isn't rejected has a share.
-  claim @estimator.has_share or (@drawn.records.is_empty() and @probe.window.bytes.is_empty())
-  claim @estimator.probes <= @spent.reads - @header_reads
-  claim @estimator.has_share or @estimator.probes == @spent.reads - @header_reads
-  claim @drawn.records.size <= @plan.count and @drawn.is_tallied(@layout.rows)
-  claim if @layout.rows.size == 0 { @drawn.is_all_of(@layout.rows) }
-  // Each of the seed's offsets is tried in turn, and counts once toward the estimate.
-  claim 0 <= @tries <= @spent.reads
-  claim @estimator.probes == if @probe.window.bytes.is_empty() { @tries } else { @tries + 1 }
-  claim @probe.offset == nth_roll(@layout.rows, @plan.seed, @tries).offset
-  claim identical(@rng, nth_roll(@layout.rows, @plan.seed, @tries).rng)
   // The first short record that's found is never forgotten or replaced.
   claim every method {
     if old @too_short is not none { @too_short == old @too_short }
@@ -218,20 +202,12 @@ pub fn Sampler.new(take source: Source, plan: Plan) -> Sampler fails BadDelimite
   }
 
   sources.check_delimiter(source.delimiter)
-  layout = Layout.new(source)
-  (probe, rng) = first_probe(layout.rows, plan)
-  Sampler { source, plan, layout, rng, probe }
-}
+  stage: Stage<RowSampler> = match HeaderSearch.start(source) {
+    some(search) => :header(search)
+    none => :rows(RowSampler.new(Layout.without_header(source), plan))
+  }
 
-// The seed's offsets depend on the size of the rows, so they start again once a header is cut off.
-fn first_probe(rows: Source, plan: Plan) -> (Probe, random.Rng) {
-  var rng = random.new(plan.seed)
-  probe = random_probe(rows, plan.reach, edit rng)
-  (probe, rng)
-}
-
-fn random_probe(rows: Source, reach: Size, edit rng: random.Rng) -> Probe {
-  Probe.new(rows, rng.below(rows.offset_count()), reach)
+  Sampler { source, plan, stage }
 }
 
 // Returns the range to read next, and the same one until it's supplied. Returns none once the
@@ -253,7 +229,7 @@ pub fn Sampler.next_range(self) -> Range? {
   }
 
   // A header is read in the same way, from the source's start.
-  claim if result is some(range) and @layout.wants_header() {
+  claim if result is some(range) and @stage is :header(_) {
     range.offset == @read_at_offset()
       and if range.offset == 0 {
         range.size
@@ -261,11 +237,9 @@ pub fn Sampler.next_range(self) -> Range? {
       }
   }
 
-  if @is_complete() { return none }
-  range = if @layout.wants_header() {
-    @layout.header_range(@plan.reach)
-  } else {
-    @layout.real_range(@probe.next_range(@layout.rows))
+  range = match @stage {
+    :header(search) => search.next_range(@source, @plan.reach)
+    :rows(rows) => try rows.next_range()
   }
 
   if @plan.budget.has_room_for(range, @spent) { range } else { none }
@@ -285,10 +259,9 @@ pub fn Sampler.supply(edit self, bytes: [u8]) fails WrongSize {
 
   // An offset only takes more than one range if that gains the sample a record, or its header.
   claim if succeeds and (old self).read_at_offset() > 0 and @read_at_offset() == 0 {
-    if (old @layout).wants_header() {
-      @layout.header is not none
-    } else {
-      @drawn.records.size == old @drawn.records.size + 1
+    @stage is :rows(rows) and match old @stage {
+      :header(_) => rows.layout.header is not none
+      :rows(before) => rows.drawn.records.size == before.drawn.records.size + 1
     }
   }
 
@@ -314,29 +287,15 @@ pub fn Sampler.supply(edit self, bytes: [u8]) fails WrongSize {
   if bytes.size != asked.size { fail WrongSize { asked, supplied: bytes.size } }
 
   @spent = @spent.plus(asked)
-  if @layout.wants_header() {
-    @too_short = @layout.extend(bytes)
-    (@probe, @rng) = first_probe(@layout.rows, @plan)
-    @header_reads = proof_only(@header_reads + 1)
-    return
+  match edit @stage {
+    :header(search) => {
+      @header_reads = proof_only(@header_reads + 1)
+      end = search.extend(@source, bytes) else return
+      @too_short = end.too_short
+      @stage = :rows(RowSampler.new(end.layout, @plan))
+    }
+    :rows(rows) => rows.supply(bytes, edit @too_short)
   }
-
-  is_first_read = @probe.window.bytes.is_empty()
-  @probe.extend(bytes)
-  if is_first_read { @estimator.add(@probe.share(@layout.rows)) }
-
-  // An offset seldom hits a short record, so its neighbors are checked too.
-  if @too_short is none { @too_short = @layout.first_short_row(@probe.window) }
-
-  match @probe.verdict(@layout.rows) {
-    // A record that has already been drawn isn't worth reading to its end again.
-    :needs_more(start) => if not @drawn.has(start) { return }
-    :accepted(record) => @drawn.add(@layout.rows, record)
-    :rejected => {}
-  }
-
-  @probe = random_probe(@layout.rows, @plan.reach, edit @rng)
-  @tries = proof_only(@tries + 1)
 }
 
 // Returns what has been drawn. You can call it early, such as when a deadline has passed.
@@ -358,11 +317,11 @@ pub fn Sampler.finish(take self) -> Outcome {
     }
   }
 
-  outcome_of(@layout, take @drawn, @estimator, @plan.count, @spent, @too_short)
-}
-
-fn Sampler.is_complete(self) -> Bool {
-  not @layout.wants_header() and @drawn.is_complete(@layout.rows, @plan.count)
+  match take @stage {
+    :header(_) => outcome_without_header(@spent)
+    :rows(rows) =>
+      outcome_of(rows.layout, take rows.drawn, rows.estimator, @plan.count, @spent, @too_short)
+  }
 }
 
 // The claims above are written in these terms.
@@ -374,24 +333,18 @@ pub spec fn largest_first_range(source: Source, plan: Plan) -> Int {
 // How many bytes have been read of an unfinished header, or else around the offset that's being
 // tried. The next range follows them.
 pub spec fn Sampler.read_at_offset(self) -> Int {
-  if @layout.wants_header() { @layout.bytes_read() } else { @probe.window.bytes.size }
+  match @stage {
+    :header(search) => search.bytes_read()
+    :rows(rows) => rows.probe.window.bytes.size
+  }
 }
 
 // Whether all that a sampler holds is true of a source with these contents.
 pub spec fn Sampler.agrees_with(self, contents: [u8]) -> Bool {
-  @layout.agrees_with(contents, @source)
-    and if @too_short is some(record) { is_short_record(contents, @source, record) }
-    and if not @layout.wants_header() { @agrees_with_rows(cut_contents(contents, @source)) }
-}
-
-// The same, for what it holds of the contents that follow the header.
-spec fn Sampler.agrees_with_rows(self, contents: [u8]) -> Bool {
-  rows = @layout.rows
-  @probe.window.shows(rows, contents)
-    and @drawn.agrees_with(contents, rows, @plan.seed, @tries)
-    and if @too_short is none { are_long_enough(@drawn.records, rows) }
-    and @estimator.has_share
-      == choice.any_near_start(contents, rows, @plan.seed, @plan.reach, @estimator.probes)
+  match @stage {
+    :header(search) => search.agrees_with(contents, @source)
+    :rows(rows) => rows.agrees_with(contents, @source, @too_short)
+  }
 }
 
 // A claim can add up the results of calls but not their arguments, so these two go together.

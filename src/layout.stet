@@ -30,6 +30,16 @@ pub fn Layout.new(source: Source) -> Layout {
   Layout { rows: Source { ..source, has_header: source.has_header and source.size > 0 } }
 }
 
+pub fn Layout.without_header(source: Source) -> Layout {
+  Layout { rows: Source { ..source, has_header: false } }
+}
+
+pub fn Layout.after_header(source: Source, take header: List<u8>) -> Layout {
+  rows_start = min(header.size + source.delimiter.size, source.size)
+  rows = Source { ..source, size: source.size - rows_start, has_header: false }
+  Layout { rows, rows_start, header }
+}
+
 // Whether there's a header whose end hasn't been seen. No row can be drawn until it has.
 pub fn Layout.wants_header(self) -> Bool { @rows.has_header }
 

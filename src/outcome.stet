@@ -37,6 +37,11 @@ fn outcome_of(
   if is_complete { :uniform(sample) } else { :partial(sample) }
 }
 
+// The outcome of a draw that stopped before the header's end.
+fn outcome_without_header(spent: Budget) -> Outcome {
+  :partial(Sample { records: [], total: :unknown, spent })
+}
+
 // The claims of all four ways are written in these terms.
 
 // What all four ways claim of their outcome, if the replies came from these contents. Nothing here

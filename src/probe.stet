@@ -9,6 +9,7 @@
 // serves as the coin: the record is accepted if the offset is among its first min_span. That's
 // exact, and it rejects a huge record without reading to either end of it.
 
+import random
 import ./choice { chosen_by, is_near_start, last_start }
 import ./records { is_record, keeps_promise, lies_in, record_end }
 import ./source { Range, Record, Source }
@@ -30,6 +31,11 @@ pub fn Probe.new(rows: Source, offset: Int, reach: Size) -> Probe {
   full_reach = max(reach, rows.min_span())
   start = max(0, offset - full_reach - rows.delimiter.size)
   Probe { offset, reach: full_reach, window: Window { start, bytes: [] } }
+}
+
+// Starts a probe at the generator's next offset.
+pub fn Probe.random(rows: Source, reach: Size, edit rng: random.Rng) -> Probe {
+  Probe.new(rows, rng.below(rows.offset_count()), reach)
 }
 
 // The first range surrounds the offset. Each later one doubles what has been read, so the end of a

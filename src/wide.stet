@@ -97,6 +97,13 @@ pub fn WideSampler.new(take source: Source, plan: Plan, width: Size) -> WideSamp
   WideSampler { source, plan, width, layout, rng, next_probe, turns: Turns.new(plan.count) }
 }
 
+// The seed's offsets depend on the size of the rows, so they start again once a header is cut off.
+fn first_probe(rows: Source, plan: Plan) -> (Probe, random.Rng) {
+  var rng = random.new(plan.seed)
+  probe = Probe.random(rows, plan.reach, edit rng)
+  (probe, rng)
+}
+
 // Hands out a range and charges it to the budget, or says why there's none.
 pub fn WideSampler.next_step(edit self) -> Step {
   claim @source == old @source and @plan == old @plan and @width == old @width
@@ -184,7 +191,7 @@ fn WideSampler.next_pending(edit self) -> Pending? {
   if @has_run_out or not @turns.wants_new_offset() { return none }
   range = @layout.real_range(@next_probe.next_range(@layout.rows))
   if not @charge(range) { return none }
-  probe = replace(edit @next_probe, random_probe(@layout.rows, @plan.reach, edit @rng))
+  probe = replace(edit @next_probe, Probe.random(@layout.rows, @plan.reach, edit @rng))
   @next_turn += 1
   Pending { range, turn: @next_turn - 1, probe }
 }
