@@ -7,7 +7,7 @@
 
 pub module
 
-part src/batches, src/outcome, src/row_sampler, src/wide
+part src/batches, src/outcome, src/row_sampler, src/wide, src/wide_row_sampler
 
 import random
 import sorted { SortedMap }

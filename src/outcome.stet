@@ -29,7 +29,7 @@ fn outcome_of(
     )
   }
 
-  is_complete = not layout.wants_header() and drawn.is_complete(layout.rows, count)
+  is_complete = drawn.is_complete(layout.rows, count)
   total = estimator.total(layout.rows, drawn)
   records = layout.real_records(drawn.into_records())
   sample = Sample { records, total, spent, header: layout.header }

@@ -185,14 +185,6 @@ pub spec fn Turns.has_no_short(self, rows: Source) -> Bool {
     }
 }
 
-// Whether no turn has been heard from.
-pub spec fn Turns.is_new(self) -> Bool {
-  @settled == 0
-    and @glimpses.entries().is_empty()
-    and @finds.is_empty()
-    and not @estimator.has_share
-}
-
 // Whether every turn that has been heard from is before `limit`.
 pub spec fn Turns.is_before(self, limit: Int) -> Bool {
   @settled <= limit and every entry in @glimpses.entries() { entry.key < limit }

@@ -4,6 +4,15 @@ import /tests/support/any_order { Setup, run_in_any_order }
 import /tests/support/generated { Tiny }
 import /tests/support/helpers { ample }
 
+fn WideSampler.probe_for(self, request: Request) -> Probe {
+  :offset(_, probe) = @out[request.id].purpose else panic("it's for the header")
+  probe
+}
+
+fn WideSampler.offsets_tried(self) -> Int {
+  if @stage is :rows(rows) { rows.next_turn } else { 0 }
+}
+
 test "the first short record in the bytes read around any offset is reported" (
   setup: Setup,
   extra_width: Tiny,
@@ -17,7 +26,7 @@ test "the first short record in the bytes read around any offset is reported" (
   _ = run_in_any_order(setup, 1 + extra_width, order, (before, event, sampler) => {
     if event is :answered(request) and noticed is none {
       is_for_header = request.range.offset < start
-      from = if is_for_header { 0 } else { start + before.out[request.id].probe.window.start }
+      from = if is_for_header { 0 } else { start + before.probe_for(request).window.start }
       noticed = short.first_where(record => {
         from <= max(start, record.offset - gap)
           and min(contents.size, record.offset + record.bytes.size + gap)
@@ -41,7 +50,7 @@ test "new offsets fill the width until there are enough records or a range hasn'
   scanned = setup.rows()
   var shown = Set<Size>(), whole = Set<Size>(), out = 0, was_refused = false
   _ = run_in_any_order(setup, 1 + extra_width, order, (before, event, sampler) => {
-    if before.layout.wants_header() { return }
+    if before.stage is :header(_) { return }
     is_one_missing = any at, record in scanned {
       not shown.has(record.offset) and (at == 0 or whole.has(scanned[at - 1].offset))
     }
@@ -49,7 +58,10 @@ test "new offsets fill the width until there are enough records or a range hasn'
     is_enough = shown.size >= setup.count or not is_one_missing
     match event {
       :took(:read(_)) => {
-        if sampler.next_turn > before.next_turn { expect not is_enough and not was_refused }
+        if sampler.offsets_tried() > before.offsets_tried() {
+          expect not is_enough and not was_refused
+        }
+
         out += 1
       }
       :took(_) => if out <= extra_width and not is_enough {
@@ -57,7 +69,7 @@ test "new offsets fill the width until there are enough records or a range hasn'
         was_refused = true
       }
       :answered(request) => {
-        offset = start + before.out[request.id].probe.offset
+        offset = start + before.probe_for(request).offset
         hit = scanned.first_where(record => {
           0 <= offset - record.offset < min(setup.min_length, record.bytes.size) + gap
         })
