@@ -4,6 +4,7 @@
 // draws. Their offsets are only counted from the real start on the way out to the caller.
 
 import ./drawn { are_distinct, offsets_of }
+import ./probe { Probe }
 import ./records { are_all, is_record, keeps_promise }
 import ./rows { are_all_rows, are_moved, cut_contents, cut_offsets, cut_source, header_span }
 import ./rows { is_header, is_row }
@@ -24,6 +25,29 @@ pub fn Layout.after_header(source: Source, take header: List<u8>) -> Layout {
   rows_start = min(header.size + source.delimiter.size, source.size)
   rows = Source { ..source, size: source.size - rows_start, has_header: false }
   Layout { rows, rows_start, header }
+}
+
+// Gives a probe the bytes of its next range, and sets `too_short` if they show the first short row.
+// An offset seldom hits a short row, so its neighbors are checked too.
+pub fn Layout.extend_probe(self, edit probe: Probe, bytes: [u8], edit too_short: Record?) {
+  claim if old too_short is not none { too_short == old too_short }
+  claim every contents: [u8], source: Source {
+    if @has_rows_of(contents, source)
+        and (old probe).window.shows(@rows, cut_contents(contents, source))
+        and appears_at(contents, bytes, @rows_start + (old probe).window.end()) {
+      rest = cut_contents(contents, source)
+      probe.window.shows(@rows, rest)
+        and if old too_short is none {
+          match too_short {
+            some(row) => is_row(contents, source, row) and row.bytes.size < source.min_length
+            none => keeps_promise(rest, @rows, probe.window.start, probe.window.end())
+          }
+        }
+    }
+  }
+
+  probe.extend(bytes)
+  if too_short is none { too_short = @first_short_row(probe.window) }
 }
 
 // Returns the first short row in a window on the rows, at its real offset.

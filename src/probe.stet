@@ -51,6 +51,7 @@ pub fn Probe.extend(edit self, bytes: [u8]) { @window.bytes.extend(bytes) }
 
 // Judges the offset, once the first range has been read.
 pub fn Probe.verdict(self, rows: Source) -> Verdict {
+  claim if result is :needs_more(_) { @window.end() != rows.size }
   claim every contents: [u8] {
     if @window.shows(rows, contents) and result is :accepted(record) {
       is_record(contents, rows.delimiter, record)

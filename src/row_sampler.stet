@@ -42,8 +42,7 @@ fn RowSampler.next_range(self) -> Range? {
 fn RowSampler.supply(edit self, bytes: [u8], edit too_short: Record?) {
   proved require @next_range() is some(range) and range.size == bytes.size
 
-  spec from = old @layout.rows_start + old @probe.window.start
-  spec offset = from + old @probe.window.bytes.size
+  spec window = old @probe.window
 
   claim identical(@layout, old @layout) and @plan == old @plan
   claim if old too_short is not none { too_short == old too_short }
@@ -52,27 +51,35 @@ fn RowSampler.supply(edit self, bytes: [u8], edit too_short: Record?) {
   }
 
   claim if @probe.window.bytes.is_empty() {
-    old @probe.window.bytes.is_empty() or @drawn.records.size == old @drawn.records.size + 1
+    window.bytes.is_empty() or @drawn.records.size == old @drawn.records.size + 1
   } else {
-    @probe.window.bytes.size == old @probe.window.bytes.size + bytes.size
+    @probe.window.bytes.size == window.bytes.size + bytes.size
   }
 
   claim every contents: [u8], source: Source {
     if (old self).agrees_with(contents, source, old too_short)
-        and appears_at(contents, bytes, offset) {
+        and appears_at(contents, bytes, @layout.rows_start + window.end()) {
       @agrees_with(contents, source, too_short)
         and if too_short is none {
-          rows_keep_promise(contents, source, from, offset + bytes.size)
+          keeps_promise(
+            cut_contents(contents, source),
+            @layout.rows,
+            window.start,
+            window.end() + bytes.size,
+          )
         }
     }
   }
 
   is_first_read = @probe.window.bytes.is_empty()
-  @probe.extend(bytes)
-  if is_first_read { @estimator.add(@probe.share(@layout.rows)) }
+  @layout.extend_probe(edit @probe, bytes, edit too_short)
+  prove every contents: [u8] {
+    if @probe.window.shows(@layout.rows, contents) {
+      @probe.surrounds_offset(@layout.rows, @plan.reach, contents)
+    }
+  }
 
-  // An offset seldom hits a short record, so its neighbors are checked too.
-  if too_short is none { too_short = @layout.first_short_row(@probe.window) }
+  if is_first_read { @estimator.add(@probe.share(@layout.rows)) }
 
   match @probe.verdict(@layout.rows) {
     // A record that has already been drawn isn't worth reading to its end again.
