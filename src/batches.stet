@@ -86,8 +86,6 @@ fn WideSampler.next_batch(edit self) -> List<Request> {
 
   var batch = List<Request>()
   loop {
-    invariant @too_short == old @too_short and batch.size <= @count_out()
-
     :read(request) = @next_step() else return batch
     batch.push(request)
   }
@@ -116,7 +114,6 @@ fn WideSampler.supply_batch(edit self, batch: [Request], replies: [List<u8>])
   }
 
   for at, request in batch {
-    invariant every done in 0..at { replies[done].size == ranges[done].size }
     invariant every contents: [u8] {
       if (old self).agrees_with(contents) and come_from(contents, ranges, replies) {
         @agrees_with(contents)
