@@ -4,7 +4,7 @@
 // draws. Their offsets are only counted from the real start on the way out to the caller.
 
 import ./drawn { are_distinct, offsets_of }
-import ./probe { Probe }
+import ./probe { Probe, Verdict }
 import ./records { are_all, is_record, keeps_promise }
 import ./rows { are_all_rows, are_moved, cut_contents, cut_offsets, cut_source, header_span }
 import ./rows { is_header, is_row }
@@ -27,27 +27,45 @@ pub fn Layout.after_header(source: Source, take header: List<u8>) -> Layout {
   Layout { rows, rows_start, header }
 }
 
-// Gives a probe the bytes of its next range, and sets `too_short` if they show the first short row.
-// An offset seldom hits a short row, so its neighbors are checked too.
-pub fn Layout.extend_probe(self, edit probe: Probe, bytes: [u8], edit too_short: Record?) {
+// Gives a probe the bytes of its next range, and returns its verdict. An offset seldom hits a short
+// row, so its neighbors are checked too, and `too_short` is set if this finds the first one.
+pub fn Layout.extend_probe(
+  self,
+  edit probe: Probe,
+  bytes: [u8],
+  edit too_short: Record?,
+) -> Verdict {
+  proved require probe.wants(@rows, bytes)
+
+  spec window = (old probe).window
+
   claim if old too_short is not none { too_short == old too_short }
+  claim every reach: Size {
+    if (old probe).is_waiting(@rows, reach) and result is :needs_more(_) {
+      probe.is_waiting(@rows, reach)
+    }
+  }
+
+  claim every contents: [u8], source: Source, reach: Size {
+    if (old probe).is_waiting(@rows, reach) and @is_true_reply(contents, source, window, bytes) {
+      probe.surrounds_offset(@rows, reach, cut_contents(contents, source))
+        and result.is_true(cut_contents(contents, source), @rows, probe.offset)
+    }
+  }
+
   claim every contents: [u8], source: Source {
-    if @has_rows_of(contents, source)
-        and (old probe).window.shows(@rows, cut_contents(contents, source))
-        and appears_at(contents, bytes, @rows_start + (old probe).window.end()) {
-      rest = cut_contents(contents, source)
-      probe.window.shows(@rows, rest)
-        and if old too_short is none {
-          match too_short {
-            some(row) => is_row(contents, source, row) and row.bytes.size < source.min_length
-            none => keeps_promise(rest, @rows, probe.window.start, probe.window.end())
-          }
-        }
+    if old too_short is none and @is_true_reply(contents, source, window, bytes) {
+      match too_short {
+        some(row) => is_row(contents, source, row) and row.bytes.size < source.min_length
+        none => @shows_no_short_row(contents, source, window, bytes)
+          and if result is :accepted(record) { record.bytes.size >= @rows.min_length }
+      }
     }
   }
 
   probe.extend(bytes)
   if too_short is none { too_short = @first_short_row(probe.window) }
+  probe.verdict(@rows)
 }
 
 // Returns the first short row in a window on the rows, at its real offset.
@@ -135,4 +153,28 @@ pub spec fn Layout.has_rows_of(self, contents: [u8], source: Source) -> Bool {
     and cannot_overlap(source.delimiter)
     and @rows_start == header_span(contents, source)
     and identical(@rows, cut_source(contents, source))
+}
+
+// Whether a window on the rows, and the bytes that follow it, come from these contents.
+pub spec fn Layout.is_true_reply(
+  self,
+  contents: [u8],
+  source: Source,
+  window: Window,
+  bytes: [u8],
+) -> Bool {
+  @has_rows_of(contents, source)
+    and window.shows(@rows, cut_contents(contents, source))
+    and appears_at(contents, bytes, @rows_start + window.end())
+}
+
+// Whether no short row lies in that window and those bytes, taken together.
+pub spec fn Layout.shows_no_short_row(
+  self,
+  contents: [u8],
+  source: Source,
+  window: Window,
+  bytes: [u8],
+) -> Bool {
+  keeps_promise(cut_contents(contents, source), @rows, window.start, window.end() + bytes.size)
 }

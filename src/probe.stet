@@ -138,6 +138,12 @@ pub spec fn Probe.is_waiting(self, rows: Source, reach: Size) -> Bool {
     and (@window.bytes.is_empty() or @offset + @reach <= @window.end() < rows.size)
 }
 
+// Whether a reply is as long as this probe's next range.
+pub spec fn Probe.wants(self, rows: Source, bytes: [u8]) -> Bool {
+  @window.end() + bytes.size
+    == min(rows.size, max(@offset + @reach, @window.end() + @window.bytes.size))
+}
+
 pub spec fn Probe.has_first_range(self, rows: Source) -> Bool {
   not @window.bytes.is_empty() and @window.start <= min(@offset, rows.size) <= @window.end()
 }
@@ -155,6 +161,19 @@ pub spec fn Glimpse.is_true(self, contents: [u8], rows: Source, reach: Size, off
   (@share is not none) == is_near_start(contents, rows, reach, offset)
     and if keeps_promise(contents, rows, 0, rows.size) {
       is_chosen_start(contents, rows, offset, @start)
+    }
+}
+
+pub spec fn Verdict.is_true(self, contents: [u8], rows: Source, offset: Int) -> Bool {
+  is_whole = if self is :accepted(record) {
+    is_record(contents, rows.delimiter, record)
+  } else {
+    true
+  }
+
+  is_whole
+    and if keeps_promise(contents, rows, 0, rows.size) {
+      is_as_chosen(contents, rows, offset, self)
     }
 }
 

@@ -40,7 +40,8 @@ fn RowSampler.next_range(self) -> Range? {
 
 // Takes in the bytes of `next_range`, and sets `too_short` if they show the first short row.
 fn RowSampler.supply(edit self, bytes: [u8], edit too_short: Record?) {
-  proved require @next_range() is some(range) and range.size == bytes.size
+  proved require not @drawn.is_complete(@layout.rows, @plan.count)
+  proved require @probe.wants(@layout.rows, bytes)
 
   spec window = old @probe.window
 
@@ -58,30 +59,16 @@ fn RowSampler.supply(edit self, bytes: [u8], edit too_short: Record?) {
 
   claim every contents: [u8], source: Source {
     if (old self).agrees_with(contents, source, old too_short)
-        and appears_at(contents, bytes, @layout.rows_start + window.end()) {
+        and @layout.is_true_reply(contents, source, window, bytes) {
       @agrees_with(contents, source, too_short)
-        and if too_short is none {
-          keeps_promise(
-            cut_contents(contents, source),
-            @layout.rows,
-            window.start,
-            window.end() + bytes.size,
-          )
-        }
+        and if too_short is none { @layout.shows_no_short_row(contents, source, window, bytes) }
     }
   }
 
   is_first_read = @probe.window.bytes.is_empty()
-  @layout.extend_probe(edit @probe, bytes, edit too_short)
-  prove every contents: [u8] {
-    if @probe.window.shows(@layout.rows, contents) {
-      @probe.surrounds_offset(@layout.rows, @plan.reach, contents)
-    }
-  }
-
+  verdict = @layout.extend_probe(edit @probe, bytes, edit too_short)
   if is_first_read { @estimator.add(@probe.share(@layout.rows)) }
-
-  match @probe.verdict(@layout.rows) {
+  match verdict {
     // A record that has already been drawn isn't worth reading to its end again.
     :needs_more(start) => if not @drawn.has(start) { return }
     :accepted(record) => @drawn.add(@layout.rows, record)

@@ -82,7 +82,7 @@ fn WideRowSampler.supply(
   bytes: [u8],
   edit too_short: Record?,
 ) {
-  proved require @has_given_turn(turn, probe) and probe.next_range(@layout.rows).size == bytes.size
+  proved require @has_given_turn(turn, probe) and probe.wants(@layout.rows, bytes)
 
   spec window = (old probe).window
 
@@ -90,51 +90,17 @@ fn WideRowSampler.supply(
   claim if old too_short is not none { too_short == old too_short }
   claim every contents: [u8], source: Source {
     if (old self).agrees_with(contents, source, old too_short)
-        and window.shows(@layout.rows, cut_contents(contents, source))
-        and appears_at(contents, bytes, @layout.rows_start + window.end()) {
+        and @layout.is_true_reply(contents, source, window, bytes) {
       @agrees_with(contents, source, too_short)
-        and if too_short is none {
-          keeps_promise(
-            cut_contents(contents, source),
-            @layout.rows,
-            window.start,
-            window.end() + bytes.size,
-          )
-        }
+        and if too_short is none { @layout.shows_no_short_row(contents, source, window, bytes) }
     }
   }
 
   is_first_read = probe.window.bytes.is_empty()
-  @layout.extend_probe(edit probe, bytes, edit too_short)
-  prove probe.window.start == window.start and probe.window.end() == window.end() + bytes.size
-  prove every contents: [u8], source: Source {
-    if @layout.has_rows_of(contents, source)
-        and window.shows(@layout.rows, cut_contents(contents, source))
-        and appears_at(contents, bytes, @layout.rows_start + window.end())
-        and too_short is none {
-      keeps_promise(
-        cut_contents(contents, source),
-        @layout.rows,
-        window.start,
-        window.end() + bytes.size,
-      )
-    }
-  }
-
-  prove every contents: [u8] {
-    if probe.window.shows(@layout.rows, contents) {
-      probe.surrounds_offset(@layout.rows, @plan.reach, contents)
-    }
-  }
-
+  verdict = @layout.extend_probe(edit probe, bytes, edit too_short)
   if is_first_read { @turns.add_glimpse(turn, probe.glimpse(@layout.rows)) }
-
-  match probe.verdict(@layout.rows) {
-    :needs_more(start) => {
-      // An importer's release proves the claim on `half_read` again, and this keeps that steady.
-      prove @has_given_turn(turn, probe)
-      _ = @half_read.put(turn, HalfRead { start, probe })
-    }
+  match verdict {
+    :needs_more(start) => _ = @half_read.put(turn, HalfRead { start, probe })
     :accepted(record) => @turns.add_record(@layout.rows, record)
     :rejected => {}
   }
