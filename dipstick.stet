@@ -175,7 +175,8 @@ pub type Sampler {
   header_reads: ProofOnly<Int> = proof_only(0),
 }
   claim @spent.reads <= @plan.budget.reads and @spent.bytes <= @plan.budget.bytes
-  claim sources.cannot_overlap(@source.delimiter) and 0 <= @header_reads <= @spent.reads
+  claim sources.cannot_overlap(@source.delimiter)
+  claim 0 <= @header_reads <= @spent.reads and if @spent.reads == 0 { @spent.bytes == 0 }
   // Nothing else is read until the header has been.
   claim if @stage is :header(search) {
     search.is_for(@source)
@@ -273,6 +274,7 @@ pub fn Sampler.supply(edit self, bytes: [u8]) fails WrongSize {
       @agrees_with(contents)
         and if @too_short is none {
           rows_keep_promise(contents, @source, range.offset, range.offset + range.size)
+            and probes_keep_promise(contents, @source)
             and rows_keep_promise(
               contents,
               @source,
@@ -282,6 +284,8 @@ pub fn Sampler.supply(edit self, bytes: [u8]) fails WrongSize {
         }
     }
   }
+
+  claim @header_reads == old @header_reads + HeaderSearch.extend.calls.size
 
   asked = @next_range() else panic("bytes were supplied when no range was asked for")
   if bytes.size != asked.size { fail WrongSize { asked, supplied: bytes.size } }
