@@ -8,10 +8,14 @@ from pathlib import Path
 PACKAGE = Path(__file__).resolve().parents[2]
 
 
+def blocks(language):
+    """Returns the code blocks in README.md that are marked with this language."""
+    return re.findall(rf"```{language}\n(.*?)```", (PACKAGE / "README.md").read_text(), re.S)
+
+
 def example(words):
     """Returns the one example in README.md that has these words."""
-    blocks = re.findall(r"```stet\n(.*?)```", (PACKAGE / "README.md").read_text(), re.S)
-    [block] = [block for block in blocks if words in block]
+    [block] = [block for block in blocks("stet") if words in block]
     return block
 
 
